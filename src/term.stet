@@ -1,0 +1,61 @@
+// One term of a model: a set of variables. The term with no variables is the intercept.
+
+pub type Term { pub readonly variables: List<Text> }
+  // Each set of variables has just one spelling, so `==` ignores the order they were written in.
+  claim is_ascending(@variables)
+
+pub spec fn is_ascending(names: [Text]) -> Bool {
+  every i in 0..names.size {
+    every j in i + 1..names.size { names[i] < names[j] }
+  }
+}
+
+pub fn Term.intercept() -> Term {
+  claim result.variables.is_empty()
+
+  Term { variables: [] }
+}
+
+// Returns the term that combines these variables, in any order and with any repeats.
+pub fn Term.of(take names: List<Text>) -> Term {
+  claim every name: Text { result.variables.has(name) == (old names).has(name) }
+
+  names.sort()
+  names.dedup()
+  Term { variables: names }
+}
+
+pub fn Term.degree(self) -> Size { @variables.size }
+
+pub fn Term.is_intercept(self) -> Bool { @variables.is_empty() }
+
+pub fn Term.combined(self, other: Term) -> Term {
+  claim every name: Text {
+    result.variables.has(name) == (@variables.has(name) or other.variables.has(name))
+  }
+
+  Term.of(@variables + other.variables)
+}
+
+// Returns the simpler term that is left when `variable` is taken out.
+pub fn Term.without(self, variable: Text) -> Term {
+  claim every name: Text {
+    result.variables.has(name) == (@variables.has(name) and name != variable)
+  }
+
+  Term { variables: @variables.filter(name => name != variable) }
+}
+
+// Terms with the same variables are equal, however they were built.
+pub proof fn same_variables_same_term(a: Term, b: Term) {
+  require every name: Text { a.variables.has(name) == b.variables.has(name) }
+  claim a == b
+
+  same_members_sorted(a.variables, b.variables, (x, y) => x < y)
+}
+
+pub proof fn order_is_ignored(a: Term, b: Term) {
+  claim a.combined(b) == b.combined(a)
+
+  same_variables_same_term(a.combined(b), b.combined(a))
+}
