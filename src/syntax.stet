@@ -39,7 +39,11 @@ pub fn term_text(term: Term) -> Text {
 
 pub fn Formula.text(self) -> Text {
   right_side = if @steps.is_empty() { "1" } else { steps_text(@steps) }
-  if @response is some(name) { "{name_text(name)} ~ {right_side}" } else { "~ {right_side}" }
+  "{left_side_text(@response)} {right_side}"
+}
+
+pub fn left_side_text(response: Text?) -> Text {
+  if response is some(name) { "{name_text(name)} ~" } else { "~" }
 }
 
 pub fn Step.text(self) -> Text {
