@@ -6,6 +6,13 @@ pub type Sign = add | remove
 // The terms that one `+` adds, or that one `-` removes.
 pub data Change { sign: Sign, terms: Set<Term> }
 
+pub fn Change.apply(self, edit terms: Set<Term>) {
+  match @sign {
+    :add => terms.add_all(@terms)
+    :remove => terms.remove_all(@terms)
+  }
+}
+
 // The last change that mentions a term decides whether it's there.
 pub spec fn ends_up_present(term: Term, changes: [Change]) -> Bool {
   last = changes.last() else return false
@@ -21,10 +28,7 @@ pub fn apply_in_order(changes: [Change]) -> Set<Term> {
   for at, change in changes {
     invariant every term: Term { terms.has(term) == ends_up_present(term, changes[..at]) }
 
-    match change.sign {
-      :add => terms.add_all(change.terms)
-      :remove => terms.remove_all(change.terms)
-    }
+    change.apply(edit terms)
   }
 
   terms

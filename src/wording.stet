@@ -1,0 +1,31 @@
+// Helps to write reports.
+import unicode
+
+// Returns "a", "a and b" or "a, b and c".
+pub fn listed(items: [Text]) -> Text {
+  if items.size <= 1 { return items.join("") }
+  "{items[..items.size - 1].join(", ")} and {items[items.size - 1]}"
+}
+
+// A wider label sticks out, so that it doesn't push every other row across the screen.
+const widest_aligned_label = 32
+
+// Returns a heading, and below it an indented row for each label and what's said about it.
+pub fn section(heading: Str, rows: [(Text, Text)]) -> Text {
+  var width = 0
+  for (label, _) in rows {
+    label_width = unicode.display_width(label)
+    if label_width <= widest_aligned_label { width = max(width, label_width) }
+  }
+
+  var text = "{heading}\n"
+  for (label, remark) in rows {
+    text.add("  {label}{" ".repeat(max(width - unicode.display_width(label), 0))}  {remark}\n")
+  }
+
+  text
+}
+
+expect listed(["a"]) == "a"
+expect listed(["a", "b", "c"]) == "a, b and c"
+expect section("Terms:", [("é", "one"), ("abc", "two")]) == "Terms:\n  é    one\n  abc  two\n"
