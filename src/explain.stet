@@ -58,13 +58,8 @@ fn effect(change: Change, present: Set<Term>) -> Text {
     :remove => ("removes", there, "not there", absent)
   }
 
-  aside = if unchanged.is_empty() { "" } else { " ({reason}: {terms_text(unchanged)})" }
-  "{verb} {terms_text(changed)}{aside}"
-}
-
-fn terms_text(terms: Set<Term>) -> Text {
-  if terms.is_empty() { return "nothing" }
-  model.in_order(terms).map(term => term_text(term)).join(", ")
+  aside = if unchanged.is_empty() { "" } else { " ({reason}: {model.terms_text(unchanged)})" }
+  "{verb} {model.terms_text(changed)}{aside}"
 }
 
 fn has_power_of_variable(expression: Expression) -> Bool {

@@ -3,6 +3,7 @@ import cli
 import io
 import scan
 import unicode
+import ./compare
 import ./explain
 import ./model { Model }
 import ./parser
@@ -10,13 +11,15 @@ import ./syntax { Formula }
 
 // Expands model formulas, such as 'income ~ (aid + region)^2 - region'.
 type Command =
-  | expand(formula: Text)  // list a formula's terms, and explain them
+  | expand(formula: Text)               // list a formula's terms, and explain them
+  | compare(first: Text, second: Text)  // say whether two formulas are the same model
 
 Command is cli.Cli
 
 // A mistake in what the user gave, with the message for them.
 type Refusal { message: Text }
 
+const different_code: u8 = 1
 const refused_code: u8 = 2
 const lost_output_code: u8 = 3
 
@@ -54,6 +57,13 @@ fn run(command: Command) -> u8 {
     :expand(text) => {
       (formula, expanded) = read_formula(text)
       print(explain.report(formula, expanded))
+    }
+    :compare(first_text, second_text) => {
+      (_, first) = read_formula(first_text)
+      (_, second) = read_formula(second_text)
+      comparison = compare.compare(first, second)
+      print(comparison.report(first, second))
+      if not comparison.is_same() { return different_code }
     }
   }
 

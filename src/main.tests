@@ -47,6 +47,42 @@ test "expand points out what has no effect" with scenarios {
   })
 }
 
+test "compare sees through how a model is written" with scenarios {
+  with_tool(() => {
+    expect run_command("compare 'y ~ (b + a)^2 - b' 'y ~ b:a + a + 1'")
+      == printed("The models are the same:\n  y ~ 1 + a + a:b")
+  })
+}
+
+test "compare lists the differences, and exits with 1" with scenarios {
+  with_tool(() => {
+    expect run_command("compare 'y ~ a*b' 'y ~ 0 + a + c'") == CommandResult {
+      exit_code: 1,
+      stdout: """
+        The models are different:
+          only in the first   1, b, a:b
+          only in the second  c
+          in both             a
+
+        """,
+    }
+
+    expect run_command("compare 'y ~ a' a") == CommandResult {
+      exit_code: 1,
+      stdout: """
+        The models are different:
+          responses           y in the first, (none) in the second
+          only in the first   nothing
+          only in the second  nothing
+          in both             1, a
+
+        """,
+    }
+
+    expect run_command("compare a 'a +'").exit_code == 2
+  })
+}
+
 test "a bad formula is refused" with scenarios {
   with_tool(() => {
     expect run_command("expand 'año ~ a + * b'")

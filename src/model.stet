@@ -79,3 +79,8 @@ pub fn Model.text(self) -> Text {
   if not @terms.has(Term.intercept()) { parts.insert(0, "0") }
   "{syntax.left_side_text(@response)} {parts.join(" + ")}"
 }
+
+pub fn terms_text(terms: Set<Term>) -> Text {
+  if terms.is_empty() { return "nothing" }
+  in_order(terms).map(term => syntax.term_text(term)).join(", ")
+}
