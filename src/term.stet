@@ -46,6 +46,17 @@ pub fn Term.without(self, variable: Text) -> Term {
   Term { variables: @variables.filter(name => name != variable) }
 }
 
+// Returns the term of the variables that both have.
+pub fn Term.shared_with(self, other: Term) -> Term {
+  Term { variables: @variables.filter(name => other.variables.has(name)) }
+}
+
+// Returns what has to be combined with `factor` to give this term, if it has all of its variables.
+pub fn Term.divided_by(self, factor: Term) -> Term? {
+  if not factor.variables.all(name => @variables.has(name)) { return none }
+  Term { variables: @variables.filter(name => not factor.variables.has(name)) }
+}
+
 // Terms with the same variables are equal, however they were built.
 pub proof fn same_variables_same_term(a: Term, b: Term) {
   require every name: Text { a.variables.has(name) == b.variables.has(name) }

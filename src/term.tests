@@ -7,3 +7,10 @@ test "taking out the last variable leaves the intercept" {
   expect Term.of(["a", "b"]).without("a") == Term.of(["b"])
   expect Term.of(["a"]).without("a") == Term.intercept()
 }
+
+test "a common factor can be found and taken out" {
+  abc = Term.of(["a", "b", "c"])
+  expect abc.shared_with(Term.of(["c", "d", "a"])) == Term.of(["a", "c"])
+  expect abc.divided_by(Term.of(["a", "c"])) == Term.of(["b"])
+  expect abc.divided_by(Term.of(["a", "d"])) is none
+}
