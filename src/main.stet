@@ -3,6 +3,7 @@ import cli
 import io
 import scan
 import unicode
+import ./compact
 import ./compare
 import ./explain
 import ./model { Model }
@@ -13,6 +14,7 @@ import ./syntax { Formula }
 type Command =
   | expand(formula: Text)               // list a formula's terms, and explain them
   | compare(first: Text, second: Text)  // say whether two formulas are the same model
+  | compact(formula: Text)              // write a short formula for the same model
 
 Command is cli.Cli
 
@@ -64,6 +66,10 @@ fn run(command: Command) -> u8 {
       comparison = compare.compare(first, second)
       print(comparison.report(first, second))
       if not comparison.is_same() { return different_code }
+    }
+    :compact(text) => {
+      (formula, expanded) = read_formula(text)
+      print("{compact.compact(formula, expanded)}\n")
     }
   }
 

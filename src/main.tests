@@ -83,6 +83,14 @@ test "compare lists the differences, and exits with 1" with scenarios {
   })
 }
 
+test "compact prints just the formula" with scenarios {
+  with_tool(() => {
+    expect run_command("compact 'income ~ (aid + region)^2 - region'")
+      == printed("income ~ aid + aid:region")
+    expect run_command("compact '`hh size` + a + a:`hh size`'") == printed("~ a*`hh size`")
+  })
+}
+
 test "a bad formula is refused" with scenarios {
   with_tool(() => {
     expect run_command("expand 'año ~ a + * b'")
