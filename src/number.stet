@@ -1,0 +1,60 @@
+// Exact decimal numbers of any size, so that 0.1 times 3 is 0.3 and a long number keeps its digits.
+import big { Integer }
+
+// The value is `digits` times ten to the power of `exponent`.
+pub type Number { digits: Integer, exponent: Integer }
+
+pub fn Number.one() -> Number {
+  Number { digits: Integer.from_int(1), exponent: Integer.from_int(0) }
+}
+
+// Reads forms such as 12, -0.5, .5, 3. and 1.2e-3.
+pub fn Number.parse(text: Str) -> Number? {
+  lowered = text.lower_ascii()
+  (mantissa, exponent_text) = lowered.cut('e')
+  (whole, after_point) = mantissa.cut('.')
+  fraction = after_point else ""
+  if not is_digits(fraction) { return none }
+
+  digits = try parse_integer(whole + fraction)
+  exponent = try parse_integer(exponent_text else "0")
+  Number { digits, exponent: exponent.sub_int(fraction.size) }
+}
+
+fn is_digits(text: Str) -> Bool { text.bytes.all(byte => byte.is_digit()) }
+
+fn parse_integer(text: Str) -> Integer? {
+  unsigned = text.strip_prefix("-") else text.strip_prefix("+") else text
+  if unsigned.is_empty() or not is_digits(unsigned) { return none }
+
+  magnitude = try big.Nat.parse_decimal(unsigned, max_digits: unsigned.size)
+  Integer.from_sign_and_magnitude(text.starts_with("-"), magnitude)
+}
+
+pub fn Number.times(self, other: Number) -> Number {
+  Number { digits: @digits.mul(other.digits), exponent: @exponent.add(other.exponent) }
+}
+
+// A number that would need more zeros than this beside its digits is written with an exponent.
+const most_zeros = 20
+
+pub fn Number.text(self) -> Text {
+  if @digits.is_zero() { return "0" }
+
+  all_digits = @digits.magnitude.decimal()
+  digits = all_digits.trim_chars("0")
+  exponent = @exponent.add_int(all_digits.size - digits.size)
+  sign = if @digits.negative { "-" } else { "" }
+  if exponent.to_int() is some(shift) and -digits.size - most_zeros <= shift <= most_zeros {
+    return sign + with_point(digits, digits.size + shift)
+  }
+
+  "{sign}{with_point(digits, 1)}e{exponent.add_int(digits.size - 1)}"
+}
+
+// Puts the decimal point after `whole_digits` digits, and adds zeros to reach it.
+fn with_point(digits: Str, whole_digits: Int) -> Text {
+  if whole_digits <= 0 { return "0.{"0".repeat(-whole_digits)}{digits}" }
+  if whole_digits >= digits.size { return digits + "0".repeat(whole_digits - digits.size) }
+  "{digits[..whole_digits]}.{digits[whole_digits..]}"
+}

@@ -1,0 +1,34 @@
+fn number(text: Str) -> Number { Number.parse(text) else panic("that's a number") }
+
+fn product(a: Str, b: Str) -> Text { number(a).times(number(b)).text() }
+
+test "numbers are written plainly" {
+  expect ["12", "+012.50", "-.5", "3.", "1.2E-3", "1e+3", "-0.0"].map(text => number(text).text())
+    == ["12", "12.5", "-0.5", "3", "0.0012", "1000", "0"]
+}
+
+test "very large and very small numbers get an exponent" {
+  expect number("1e20").text() == "100000000000000000000"
+  expect number("-120e20").text() == "-1.2e22"
+  expect number("1e-21").text() == "0.000000000000000000001"
+  expect number("1e-22").text() == "1e-22"
+  expect product("1e9223372036854775807", "10") == "1e9223372036854775808"
+}
+
+test "other text isn't a number" {
+  text =
+    each("", ".", "-", "e5", "1e", "1.2.3", ".-5", "--1", "1e1.5", "1,200", "1_0", "inf", "0x1")
+  expect Number.parse(text) is none
+}
+
+test "products are exact" {
+  expect product("0.1", "3") == "0.3"
+  expect product("-2.5", "-4") == "10"
+  expect product("9007199254740993", "10000000001") == "90071992556417129254740993"
+}
+
+test "products agree with whole numbers and with floats" (a: i16, b: i16, up: u8, down: u8) {
+  whole = Int(a) * b
+  expect product("{a}", "{b}") == "{whole}"
+  expect product("{a}e{up}", "{b}e-{down}").to_float() == "{whole}e{Int(up) - down}".to_float()
+}
