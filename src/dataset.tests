@@ -1,0 +1,52 @@
+// Reads the column x, and describes it.
+fn described(text: Str, choices: Choices = Choices {}) -> Text {
+  dataset = read(text, ["x"], choices) catch Problem(problem) { return problem.message() }
+  match dataset.variables.get("x") else panic("x was read") {
+    :numeric(numbers) => numbers.map(value => value.text()).join(" ")
+    :category(category) => "{category.levels.join("|")} {category.row_levels}"
+  }
+}
+
+test "a column of numbers is numeric, and a column of words is a category" {
+  expect described("x,unused\n1.50,\n-2,NA\n") == "1.5 -2"
+  expect described("x\nsouth\nnorth\nsouth\n") == "north|south [1, 0, 1]"
+}
+
+test "spaces, line endings and ways of typing an accent don't matter" {
+  expect described("\u{feff}w, x \r\n1, 2\r\n\r\n3,4") == "2 4"
+  expect described("x\nPeru\u{301}\n Per\u{fa} \n") == "Per\u{fa} [0, 0]"
+}
+
+test "numeric codes can be declared a category" {
+  expect described("x\n10\nother\n2\nNA\n02\n", Choices { categories: ["x"] })
+    == "02|2|10|NA|other [2, 4, 1, 3, 0]"
+}
+
+test "a baseline can be chosen" {
+  expect described("x\n1\n2\n3\n", Choices { baselines: [("x", "3")] }) == "3|1|2 [1, 2, 0]"
+  expect described("x\na\n", Choices { baselines: [("x", "b")] })
+    == "x is never \"b\", so that can't be its baseline"
+  expect described("x\na\nb\n", Choices { baselines: [("x", "a"), ("x", "b")] })
+    == "x is given more than one baseline"
+}
+
+test "missing and mistyped values are refused" {
+  expect described("w,x\n1,2\n\n3, \n") == "line 4: x has no value"
+  expect described("w,x\n1,\n", Choices { categories: ["x"] }) == "line 2: x has no value"
+  expect described("x\n{each("1", "a")}\nNA\n").starts_with("line 3: x is \"NA\", which means")
+  expect described("x\n10\n1O\n").starts_with("x is a number on line 2, but \"1O\" on line 3")
+}
+
+test "a table without the data is refused" {
+  expect described(each("", "x\n")) == "the table has no rows of data"
+  expect described("X\n1\n") == "the table has no column called x"
+  expect described("x\n1\n", Choices { categories: ["z"] }) == "the table has no column called z"
+  expect described("x, x\n1,2\n") fails csv.ParseError { kind: :duplicate_column, .. }
+  expect described("w,x\n1\n") fails csv.ParseError { kind: :wrong_cell_count, line: 2 }
+}
+
+test "a damaged table never causes a panic" (position: u16, new_char: Char) {
+  var chars = "x,w\n1.5e2,\"a,b\"\n-3,c\n".char_list()
+  chars[position % chars.size] = new_char
+  _ = described(chars.map(c => "{c}").join("")) catch _ { return }
+}
