@@ -6,6 +6,10 @@ import ./syntax { name_text }
 
 pub data Dataset { row_count: Size, variables: Map<Text, Variable> }
 
+pub fn Dataset.variable(self, name: Str) -> read Variable {
+  @variables.get(name) else panic("each of the model's variables was read")
+}
+
 pub type Variable = numeric(List<Number>) | category(Category)
 
 // The first level is the baseline. `row_levels` has the position of each row's level.

@@ -1,7 +1,7 @@
 // Reads the column x, and describes it.
 fn described(text: Str, choices: Choices = Choices {}) -> Text {
   dataset = read(text, ["x"], choices) catch Problem(problem) { return problem.message() }
-  match dataset.variables.get("x") else panic("x was read") {
+  match dataset.variable("x") {
     :numeric(numbers) => numbers.map(value => value.text()).join(" ")
     :category(category) => "{category.levels.join("|")} {category.row_levels}"
   }

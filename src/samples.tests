@@ -66,3 +66,67 @@ pub fn written_out(masks: [Int]) -> Text {
   "y ~ 0"
     + masks.map(mask => if mask == 0 { " + 1" } else { " + " + names_in(mask).join(":") }).join("")
 }
+
+// The bits of `choice` say which of the 16 terms of a to d are there.
+pub fn masks_of_four(choice: u16) -> List<Int> {
+  List.filled_by(16, mask => mask).filter(mask => ((choice >> mask) & 1) == 1)
+}
+
+// In `full_table`, a, b and c are categories with p as their baseline, and d is numeric.
+fn values_of(name: Str) -> List<Text> {
+  if name == "a" { ["p", "q", "r"] } else if name == "d" { ["2", "5"] } else { ["p", "q"] }
+}
+
+fn full_rows() -> List<List<Text>> {
+  var rows: List<List<Text>> = [[]]
+  for name in letters[..4] {
+    rows = rows.flat_map(row => values_of(name).map(value => row + [value]))
+  }
+
+  rows
+}
+
+// Has a row for every combination of values.
+pub fn full_table() -> Text {
+  "a,b,c,d\n" + full_rows().map(row => row.join(",")).join("\n")
+}
+
+// Returns a term's columns, each as its parts, such as "a[q]" and "d".
+pub fn plain_columns(mask: Int, is_present: fn(Int) -> Bool) -> List<List<Text>> {
+  var columns: List<List<Text>> = [[]]
+  for bit, name in letters[..4] {
+    if ((mask >> bit) & 1) == 0 { continue }
+    levels = values_of(name).filter(level => level != "p" or not is_present(mask - (1 << bit)))
+    parts: List<Text> = if name == "d" { ["d"] } else { levels.map(level => "{name}[{level}]") }
+    columns = columns.flat_map(column => parts.map(part => column + [part]))
+  }
+
+  columns
+}
+
+// Returns such a column's value in each row of `full_table`.
+pub fn plain_values(parts: [Text]) -> List<Int> {
+  full_rows().map(row => {
+    known: List<Text> = ["a[{row[0]}]", "b[{row[1]}]", "c[{row[2]}]", "d"]
+    if not parts.all(part => known.has(part)) { return 0 }
+    if parts.has("d") { row[3].to_int() else panic("d is numeric") } else { 1 }
+  })
+}
+
+// Counts the independent columns, by elimination modulo a large prime.
+pub fn rank(columns: [List<Int>]) -> Int {
+  var independent = List<(Int, List<Int>)>()
+  for column in columns {
+    var rest = copy column
+    for (pivot, other) in independent {
+      scale = rest[pivot]
+      for at, edit value in rest {
+        value = (value * other[pivot] - other[at] * scale).floor_mod(1_000_000_007)
+      }
+    }
+
+    if rest.find_where(value => value != 0) is some(pivot) { independent.push((pivot, rest)) }
+  }
+
+  independent.size
+}
