@@ -1,10 +1,13 @@
 // The command line. This is the only module that reads or prints anything.
 import cli
+import csv
 import io
 import scan
 import unicode
 import ./compact
 import ./compare
+import ./dataset { Dataset }
+import ./design { Block }
 import ./explain
 import ./model { Model }
 import ./parser
@@ -15,8 +18,19 @@ type Command =
   | expand(formula: Text)               // list a formula's terms, and explain them
   | compare(first: Text, second: Text)  // say whether two formulas are the same model
   | compact(formula: Text)              // write a short formula for the same model
+  // build the numeric columns that a fit would use, from a CSV table (- for standard input)
+  | columns(formula: Text, csv_file: cli.FileOrDash, ColumnOptions)
+
+data ColumnOptions {
+  categories: List<Text>,         // treat this column as a category, even if it has numbers
+  baselines: List<(Text, Text)>,  // choose a category's baseline, in place of its first level
+}
 
 Command is cli.Cli
+
+ColumnOptions is cli.Cli {
+  categories as "--category NAME", baselines as "--baseline NAME=LEVEL"
+}
 
 // A mistake in what the user gave, with the message for them.
 type Refusal { message: Text }
@@ -51,7 +65,46 @@ fn pointed_out(text: Str, mistake: scan.ParseError) -> Text {
   "{mistake.message}\n  {line}\n  {indent}^"
 }
 
+fn read_table(file: cli.FileOrDash, names: [Text], options: ColumnOptions) -> Dataset {
+  bytes = io.reader_or_stdin(file.path()).read_all() catch e { fail Refusal { message: "{e}" } }
+  source: Text = if file.file() is none { "standard input" } else { file.text() }
+  text = bytes.utf8() else fail Refusal { message: "{source}: the table isn't UTF-8" }
+  choices = dataset.Choices { categories: options.categories, baselines: options.baselines }
+  dataset.read(text, names, choices) catch e {
+    fail Refusal {
+      message: match e {
+        dataset.Problem(problem) => "{source}: {problem.message()}"
+        csv.ParseError(mistake) => "{source}: {mistake}"
+      },
+    }
+  }
+}
+
 fn print(text: Str) { io.with_stdout(add => add(text)) }
+
+// Prints a row at a time, since the columns can be much larger than the table.
+fn print_columns(blocks: [Block], sheet: Dataset) {
+  var writer = csv.Writer.for_programs(',', line_ending: :lf)
+  io.with_stdout(add => {
+    writer.write_row(blocks.flat_map(block => block.headings(sheet)))
+    add(writer.take_text())
+    for row in 0..sheet.row_count {
+      writer.write_row(blocks.flat_map(block => block.cells(sheet, row)))
+      add(writer.take_text())
+    }
+  })
+}
+
+fn run_columns(formula_text: Str, file: cli.FileOrDash, options: ColumnOptions) {
+  (_, expanded) = read_formula(formula_text)
+  sheet = read_table(file, design.variable_names(expanded.terms), options)
+  blocks = design.blocks(expanded.terms, sheet)
+  if blocks.all(block => block.columns.is_empty()) {
+    fail Refusal { message: "the model has no columns" }
+  }
+
+  print_columns(blocks, sheet)
+}
 
 // Returns the exit code.
 fn run(command: Command) -> u8 {
@@ -71,6 +124,7 @@ fn run(command: Command) -> u8 {
       (formula, expanded) = read_formula(text)
       print("{compact.compact(formula, expanded)}\n")
     }
+    :columns(text, file, options) => run_columns(text, file, options)
   }
 
   0

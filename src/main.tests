@@ -1,7 +1,16 @@
 // These tests run the real main on a simulated machine.
-import server/scenarios { CommandResult, run_command, start_command }
+import server/scenarios { CommandResult, run_command, start_command, write_file }
 
-fn with_tool(scene: fn()) { scenarios.run(main, autostart: false, scene) }
+const survey = """
+  income,aid,region,wave
+  210,10,north,1
+  340,0,south,2
+  185,2.5,east,2
+  """
+
+fn with_tool(scene: fn()) {
+  scenarios.run(main, autostart: false, files: [("survey.csv", survey)], scene)
+}
 
 fn printed(lines: Str) -> CommandResult { CommandResult { stdout: "{lines}\n" } }
 
@@ -88,6 +97,43 @@ test "compact prints just the formula" with scenarios {
     expect run_command("compact 'income ~ (aid + region)^2 - region'")
       == printed("income ~ aid + aid:region")
     expect run_command("compact '`hh size` + a + a:`hh size`'") == printed("~ a*`hh size`")
+  })
+}
+
+test "columns builds the spec's example" with scenarios {
+  with_tool(() => {
+    expect run_command("columns 'income ~ (aid + region)^2 - region' survey.csv") == printed("""
+      (Intercept),aid,aid:region[north],aid:region[south]
+      1,10,10,0
+      1,0,0,0
+      1,2.5,0,0
+      """)
+  })
+}
+
+test "columns takes categories, baselines and standard input" with scenarios {
+  with_tool(() => {
+    expect run_command(
+      "columns wave+region - --category wave --baseline region=south",
+      input: survey,
+    ) == printed("(Intercept),region[east],region[north],wave[2]\n1,0,1,0\n1,0,0,1\n1,1,0,1")
+    expect run_command("columns 0+town -", input: "town\n\"Goma, east\"\n")
+      == printed("\"town[Goma, east]\"\n1")
+  })
+}
+
+test "a bad table is refused before anything is printed" with scenarios {
+  with_tool(() => {
+    expect run_command("columns aid gone.csv") == refused("\"gone.csv\": no such file or folder")
+    expect run_command("columns age survey.csv")
+      == refused("survey.csv: the table has no column called age")
+    expect run_command("columns x -", input: "x,y\n1,2\n,3\n")
+      == refused("standard input: line 3: x has no value")
+    expect run_command("columns x -", input: "x,y\n1\n")
+      == refused("standard input: a row has a different number of cells than the header, on line 2")
+    write_file("latin.csv", [u8('x'), '\n', 0xe9])
+    expect run_command("columns x latin.csv") == refused("latin.csv: the table isn't UTF-8")
+    expect run_command("columns 0 survey.csv") == refused("the model has no columns")
   })
 }
 
