@@ -9,6 +9,7 @@ import ./compare
 import ./dataset { Dataset }
 import ./design { Block }
 import ./explain
+import ./explain_columns
 import ./model { Model }
 import ./parser
 import ./syntax { Formula }
@@ -24,6 +25,7 @@ type Command =
 data ColumnOptions {
   categories: List<Text>,         // treat this column as a category, even if it has numbers
   baselines: List<(Text, Text)>,  // choose a category's baseline, in place of its first level
+  explain: Bool,                  // explain the columns, in place of printing their numbers
 }
 
 Command is cli.Cli
@@ -103,7 +105,15 @@ fn run_columns(formula_text: Str, file: cli.FileOrDash, options: ColumnOptions) 
     fail Refusal { message: "the model has no columns" }
   }
 
-  print_columns(blocks, sheet)
+  for warning in explain_columns.warnings(expanded.terms, blocks, sheet) {
+    io.print_error("formula: warning: {warning}")
+  }
+
+  if options.explain {
+    print(explain_columns.report(expanded.terms, blocks, sheet))
+  } else {
+    print_columns(blocks, sheet)
+  }
 }
 
 // Returns the exit code.

@@ -117,8 +117,27 @@ test "columns takes categories, baselines and standard input" with scenarios {
       "columns wave+region - --category wave --baseline region=south",
       input: survey,
     ) == printed("(Intercept),region[east],region[north],wave[2]\n1,0,1,0\n1,0,0,1\n1,1,0,1")
-    expect run_command("columns 0+town -", input: "town\n\"Goma, east\"\n")
-      == printed("\"town[Goma, east]\"\n1")
+    expect run_command("columns 0+town -", input: "town\n\"Goma, east\"\n") == CommandResult {
+      stdout: "\"town[Goma, east]\"\n1\n",
+      stderr: "formula: warning: town has only one level, so its effect can't be estimated\n",
+    }
+  })
+}
+
+test "columns explains why each baseline is kept or omitted" with scenarios {
+  with_tool(() => {
+    expect run_command("columns 'region + aid:region' survey.csv --explain") == printed("""
+      Variables:
+        aid     numeric
+        region  a category: east (baseline), north, south
+
+      6 columns of 3 rows:
+        1           (Intercept)
+        region      region[north], region[south]
+                    omits the baseline of region, since the intercept is present
+        aid:region  aid:region[east], aid:region[north], aid:region[south]
+                    keeps the baseline of region, since aid is absent
+      """)
   })
 }
 

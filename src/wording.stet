@@ -1,4 +1,5 @@
 // Helps to write reports.
+import printf
 import unicode
 
 // Returns "a", "a and b" or "a, b and c".
@@ -20,7 +21,10 @@ pub fn section(heading: Str, rows: [(Text, Text)]) -> Text {
 
   var text = "{heading}\n"
   for (label, remark) in rows {
-    text.add("  {label}{" ".repeat(max(width - unicode.display_width(label), 0))}  {remark}\n")
+    padding = " ".repeat(max(width - unicode.display_width(label), 0))
+
+    // A remark can quote a table that someone else made.
+    text.add("  {label}{padding}  {printf.replace_control_chars(remark)}\n")
   }
 
   text
@@ -29,3 +33,4 @@ pub fn section(heading: Str, rows: [(Text, Text)]) -> Text {
 expect listed(["a"]) == "a"
 expect listed(["a", "b", "c"]) == "a, b and c"
 expect section("Terms:", [("é", "one"), ("abc", "two")]) == "Terms:\n  é    one\n  abc  two\n"
+expect not section("Levels:", [("a", "\u{1b}[2J")]).contains("\u{1b}")

@@ -1,0 +1,29 @@
+import ./model
+import ./parser
+import ./samples
+
+fn warnings_for(formula: Str, text: Str) -> List<Text> {
+  terms = model.expand(parser.parse(formula)).terms
+  sheet = dataset.read(text, design.variable_names(terms), dataset.Choices {})
+  warnings(terms, design.blocks(terms, sheet), sheet)
+}
+
+test "columns that overlap get a warning" {
+  expect warnings_for("0 + a + b", samples.full_table())
+    == ["the columns of a and b overlap, so a fit has no unique answer"]
+  expect warnings_for("a:b", samples.full_table())
+    == ["the columns of a:b and the intercept overlap, so a fit has no unique answer"]
+  expect warnings_for(each("a*b", "0 + a:b", "a + a:b", "a:d"), samples.full_table()).is_empty()
+}
+
+test "so does a category with one level" {
+  expect warnings_for("a", "a\np\np\n")
+    == ["a has only one level, so its effect can't be estimated"]
+}
+
+test "on complete data, there's a warning exactly when the columns are dependent" (choice: u16) {
+  masks = samples.masks_of_four(choice)
+  columns = masks.flat_map(mask => samples.plain_columns(mask, simpler => masks.has(simpler)))
+  is_independent = samples.rank(columns.map(parts => samples.plain_values(parts))) == columns.size
+  expect warnings_for(samples.written_out(masks), samples.full_table()).is_empty() == is_independent
+}
