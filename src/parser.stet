@@ -21,7 +21,7 @@ pub fn parse(text: Str) -> Formula {
   var input = scan.new(text)
   response = parse_response(edit input)
   steps = parse_sum(edit input, is_outermost: true)
-  if input.skip_to_token() is some(byte) { fail input.error(complaint_after_term(byte)) }
+  if next_byte(edit input) is some(byte) { fail input.error(complaint_after_term(byte)) }
 
   Formula { response, steps }
 }
@@ -38,7 +38,7 @@ table complaint_after_term(byte: u8) -> Str {
 fn parse_response(edit input: Scanner) -> Text? {
   var ahead = copy input
   name = parse_name(edit ahead)
-  if not ahead.eat_token("~") { return none }
+  if not eat_symbol(edit ahead, "~") { return none }
 
   input = ahead
   name
@@ -60,11 +60,17 @@ fn parse_sum(edit input: Scanner, is_outermost: Bool) -> List<Step> {
 }
 
 fn parse_sign(edit input: Scanner) -> Sign? {
-  if input.eat_token("+") { :add } else if input.eat_token("-") { :remove } else { none }
+  if eat_symbol(edit input, "+") {
+    :add
+  } else if eat_symbol(edit input, "-") {
+    :remove
+  } else {
+    none
+  }
 }
 
 fn is_at_number(edit input: Scanner) -> Bool {
-  input.skip_to_token() is some(byte) and byte.is_digit()
+  next_byte(edit input) is some(byte) and byte.is_digit()
 }
 
 fn parse_intercept(edit input: Scanner, sign: Sign) -> Step {
@@ -74,7 +80,7 @@ fn parse_intercept(edit input: Scanner, sign: Sign) -> Step {
     fail input.error_at(start, "a name that starts with a digit needs backticks around it")
   }
 
-  if (word != "0" and word != "1") or input.skip_to_token() is some('*' | ':' | '^') {
+  if (word != "0" and word != "1") or next_byte(edit input) is some('*' | ':' | '^') {
     fail input.error_at(start, misplaced_number)
   }
 
@@ -83,21 +89,21 @@ fn parse_intercept(edit input: Scanner, sign: Sign) -> Step {
 
 fn parse_cross(edit input: Scanner) -> Expression {
   var operands: List<Expression> = [parse_combination(edit input)]
-  while input.eat_token("*") { operands.push(parse_combination(edit input)) }
+  while eat_symbol(edit input, "*") { operands.push(parse_combination(edit input)) }
   if operands.size == 1 { operands.remove(0) } else { :cross(operands) }
 }
 
 fn parse_combination(edit input: Scanner) -> Expression {
   var operands: List<Expression> = [parse_power(edit input)]
-  while input.eat_token(":") { operands.push(parse_power(edit input)) }
+  while eat_symbol(edit input, ":") { operands.push(parse_power(edit input)) }
   if operands.size == 1 { operands.remove(0) } else { :combine(operands) }
 }
 
 fn parse_power(edit input: Scanner) -> Expression {
   base = parse_atom(edit input)
-  if not input.eat_token("^") { return base }
+  if not eat_symbol(edit input, "^") { return base }
 
-  _ = input.skip_to_token()
+  skip_spaces(edit input)
   start = input.offset()
   word = input.eat_chars_while(c => syntax.continues_name(c))
   if word.to_int() is some(exponent) and exponent >= 1 { return :power(base, exponent) }
@@ -113,7 +119,7 @@ fn parse_atom(edit input: Scanner) -> Expression {
   if not input.eat("(") { fail input.error("expected a variable or (") }
 
   steps = parse_sum(edit input, is_outermost: false)
-  next = input.skip_to_token() else fail input.error_at(start, "this ( is never closed")
+  next = next_byte(edit input) else fail input.error_at(start, "this ( is never closed")
   if not input.eat(")") { fail input.error(complaint_after_term(next)) }
 
   if steps is [only] and only.sign == :add { only.operand } else { :sum(steps) }
@@ -121,7 +127,7 @@ fn parse_atom(edit input: Scanner) -> Expression {
 
 // Names are normalized, so that two ways of typing an accent give the same variable.
 fn parse_name(edit input: Scanner) -> Text? {
-  _ = input.skip_to_token()
+  skip_spaces(edit input)
   start = input.offset()
   if input.eat("`") {
     name = input.eat_chars_while(c => c != '`' and not c.is_unsafe_to_print())
@@ -132,4 +138,17 @@ fn parse_name(edit input: Scanner) -> Text? {
 
   if not syntax.starts_name(try input.peek()) { return none }
   unicode.nfc(input.eat_chars_while(c => syntax.continues_name(c)))
+}
+
+// The scanner's own tokens skip only ASCII spaces, and a pasted formula may have no-break ones.
+fn skip_spaces(edit input: Scanner) { _ = input.eat_chars_while(c => c.is_space()) }
+
+fn next_byte(edit input: Scanner) -> u8? {
+  skip_spaces(edit input)
+  input.peek_byte()
+}
+
+fn eat_symbol(edit input: Scanner, symbol: Str) -> Bool {
+  skip_spaces(edit input)
+  input.eat(symbol)
 }

@@ -29,6 +29,10 @@ test "names may be in any script, or in backticks" {
   expect tidied("`1` + `a:b`") == "~ `1` + `a:b`"
 }
 
+test "any kind of space will do" {
+  expect tidied("y\u{a0}~\u{a0}a\u{2009}+\n\tb\u{a0}") == "y ~ a + b"
+}
+
 test "a mistake is reported where it is" {
   expect mistake("") == "1: expected a variable or ("
   expect mistake("y ~ a +") == "8: expected a variable or ("
