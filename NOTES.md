@@ -18,3 +18,24 @@
 4. Two formulas are called the same exactly when they have the same response and the same terms.
 5. A compact formula is the same model as the one that I gave, and is never longer.
 6. Each row of my table gives one row of numbers, and no value is rounded, guessed or dropped.
+
+## Other rules
+- Terms are listed from the simplest, then by name, and a term's variables by name. Names and levels
+  are case-sensitive, and sort by character code. Levels that are numbers come first, in numeric order.
+- A removal inside parentheses affects only what's inside them. Removing an absent term is no error.
+- A formula is refused if its response is left in one of its terms.
+- A formula with no response is a different model from one that has a response.
+- Parentheses nest at most 500 deep, so that a formula can't overflow the stack.
+- A compact formula's length is counted in characters, without spaces or a `~` that was left out.
+- Names and cells are compared in Unicode's composed form, and a table's are trimmed of spaces.
+- A table is UTF-8 with commas. Blank lines are skipped, even in a table of one column. Only the
+  cells of the model's variables are checked.
+- An empty cell is missing. So are `NA`, `N/A`, `#N/A`, `NaN`, `nan`, `NULL` and `.`, unless the
+  column is named by `--category` or `--baseline`, where they are levels.
+- A number has a point and no grouping, so `1,200` and `12%` are words. Products are exact decimals,
+  written with an exponent only if they'd need more than 20 zeros.
+- `--baseline` makes its column a category. Naming a column that the table lacks is refused, but
+  naming one that the model doesn't use has no effect.
+- A `]` in a level is doubled in a heading. A table with no rows, or a model with no columns, is refused.
+- `columns` warns on standard error of a category with one level, and of the first two terms whose
+  columns overlap whatever the data. It doesn't look for columns that are dependent only in this table.
