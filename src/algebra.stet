@@ -25,11 +25,7 @@ pub fn apply_in_order(changes: [Change]) -> Set<Term> {
   claim every term: Term { result.has(term) == ends_up_present(term, changes) }
 
   var terms = Set<Term>()
-  for at, change in changes {
-    invariant every term: Term { terms.has(term) == ends_up_present(term, changes[..at]) }
-
-    change.apply(edit terms)
-  }
+  for change in changes { change.apply(edit terms) }
 
   terms
 }

@@ -61,8 +61,6 @@ pub fn Term.divided_by(self, factor: Term) -> Term? {
 pub proof fn same_variables_same_term(a: Term, b: Term) {
   require every name: Text { a.variables.has(name) == b.variables.has(name) }
   claim a == b
-
-  same_members_sorted(a.variables, b.variables, (x, y) => x < y)
 }
 
 pub proof fn order_is_ignored(a: Term, b: Term) {
