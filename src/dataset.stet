@@ -1,6 +1,7 @@
 // Reads the variables that a model uses from a CSV table, each as numbers or as a category.
 import csv
 import unicode
+import ./level_order
 import ./number { Number }
 import ./syntax { name_text }
 
@@ -111,9 +112,7 @@ fn variable_of(name: Str, cells: [Cell], is_declared_category: Bool, baseline: T
 }
 
 fn category_of(name: Str, cells: [Cell], baseline: Text?) -> Category {
-  // Numeric codes come first, and in their own order, so that 2 is before 10.
-  var levels = Set.of(cells.map(cell => cell.text)).keys()
-  levels.sort_by(level => (level.to_float() else F64.infinity(), level[..]))
+  var levels = level_order.sorted(Set.of(cells.map(cell => cell.text)).keys())
   if baseline is some(level) {
     at = levels.find(level) else fail Problem.no_level(name, level)
     _ = levels.remove(at)

@@ -22,6 +22,11 @@ test "numeric codes can be declared a category" {
     == "02|2|10|NA|other [2, 4, 1, 3, 0]"
 }
 
+test "long codes come in numeric order too" {
+  expect described("x\n10000000000000001\n9999999999999999\n", Choices { categories: ["x"] })
+    == "9999999999999999|10000000000000001 [1, 0]"
+}
+
 test "a baseline can be chosen" {
   expect described("x\n1\n2\n3\n", Choices { baselines: [("x", "3")] }) == "3|1|2 [1, 2, 0]"
   expect described("x\na\n", Choices { baselines: [("x", "b")] })

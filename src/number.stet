@@ -35,6 +35,25 @@ pub fn Number.times(self, other: Number) -> Number {
   Number { digits: @digits.mul(other.digits), exponent: @exponent.add(other.exponent) }
 }
 
+// Returns -1, 0 or 1, as this number is less than, equal to or greater than `other`.
+pub fn Number.compare(self, other: Number) -> Int {
+  match @exponent.compare(other.exponent) {
+    0 => @digits.compare(other.digits)
+    1 => compare_shifted(@digits, @exponent.sub(other.exponent), other.digits)
+    else => -compare_shifted(other.digits, other.exponent.sub(@exponent), @digits)
+  }
+}
+
+// Compares `digits` followed by that many zeros with `other`.
+fn compare_shifted(digits: Integer, zeros: Integer, other: Integer) -> Int {
+  if zeros.to_int() is some(count) and count <= other.magnitude.bit_length() {
+    return digits.mul(Integer.from_int(10).pow(count)).compare(other)
+  }
+
+  // The zeros may be too many to write out, and they make any digit outweigh `other`.
+  if digits.is_zero() { -other.sign() } else { digits.sign() }
+}
+
 // A number that would need more zeros than this beside its digits is written with an exponent.
 const most_zeros = 20
 

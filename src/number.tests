@@ -32,3 +32,17 @@ test "products agree with whole numbers and with floats" (a: i16, b: i16, up: u8
   expect product("{a}", "{b}") == "{whole}"
   expect product("{a}e{up}", "{b}e-{down}").to_float() == "{whole}e{Int(up) - down}".to_float()
 }
+
+test "numbers compare as whole numbers do" (a: i16, b: i16, up: u8, down: u8, offset: i8) {
+  (a_zeros, b_zeros) = (Int(up) % 12, Int(down) % 12)
+  expect number("{a}e{a_zeros + offset}").compare(number("{b}e{b_zeros + offset}"))
+    == (Int(a) * 10.pow(a_zeros) - Int(b) * 10.pow(b_zeros)).sign()
+}
+
+test "a huge exponent is compared without writing out its zeros" {
+  huge = "e{each("999999999999", "99999999999999999999")}"
+  expect number("1{huge}").compare(number("999")) == 1
+  expect number("-1{huge}").compare(number("-999")) == -1
+  expect number("-999").compare(number("0{huge}")) == -1
+  expect number("0").compare(number("0{huge}")) == 0
+}
