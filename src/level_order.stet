@@ -1,17 +1,71 @@
 // The order of a category's levels, which decides its baseline unless the user chooses one.
 import ./number { Number }
 
-// A level, with its number worked out just once.
-type Level { text: Text, value: Number? }
+part proofs/level_order
 
-// Numeric codes come first, and in their own order, so that 2 is before 10.
+// A level, with its number worked out just once.
+pub data Level { text: Text, value: Number? }
+
+pub fn Level.of(text: Text) -> Level { Level { text, value: Number.parse(text) } }
+
+// Numeric codes come first, and in their own order, so that 2 is before 10. The rest, and ties such
+// as 02 and 2, go by character code.
+pub spec fn precedes(a: Level, b: Level) -> Bool {
+  match (a.value, b.value) {
+    (some(x), some(y)) => x.is_less(y) or (not y.is_less(x) and a.text < b.text)
+    (some(_), none) => true
+    (none, some(_)) => false
+    (none, none) => a.text < b.text
+  }
+}
+
 pub fn sorted(texts: [Text]) -> List<Text> {
-  var levels = texts.map(text => Level { text, value: Number.parse(text) })
-  levels.sort_with((a, b) => a.is_before(b))
+  claim is_permutation(result, texts)
+
+  // The condition only says that there's memory enough to compare them.
+  claim if every a in texts {
+    every b in texts { Level.of(a).is_before(Level.of(b)) returns _ }
+  } {
+    every i in 0..result.size {
+      every j in 0..i { not precedes(Level.of(result[i]), Level.of(result[j])) }
+    }
+  }
+
+  var levels = texts.map(text => Level.of(text))
+  spec unsorted = levels
+  sort(edit levels)
+  proof permutation_map(levels, unsorted, level => level.text)
+  prove unsorted.map(level => level.text) == texts
+  prove every level in levels { unsorted.has(level) }
+  prove every level in levels { level == Level.of(level.text) }
   levels.map(level => level.text)
 }
 
-fn Level.is_before(self, other: Level) -> Bool {
+fn sort(edit levels: List<Level>) {
+  claim is_permutation(levels, old levels)
+  claim if every a in old levels {
+    every b in old levels { a.is_before(b) returns _ }
+  } {
+    levels.sorted((a, b) => precedes(a, b))
+  }
+
+  prove every a in levels {
+    every b in levels {
+      every c in levels {
+        not (precedes(a, b) and precedes(b, a))
+          and (not precedes(a, c) or precedes(a, b) or precedes(b, c))
+      }
+    }
+  } by {
+    precedes_is_an_order(a, b, c)
+  }
+
+  levels.sort_with((a, b) => a.is_before(b))
+}
+
+pub fn Level.is_before(self, other: Level) -> Bool {
+  claim result == precedes(self, other)
+
   order = match (@value, other.value) {
     (some(mine), some(theirs)) => mine.compare(theirs)
     (some(_), none) => -1

@@ -1,8 +1,23 @@
 // Exact decimal numbers of any size, so that 0.1 times 3 is 0.3 and a long number keeps its digits.
 import big { Integer }
 
+part proofs/number
+
 // The value is `digits` times ten to the power of `exponent`.
 pub type Number { digits: Integer, exponent: Integer }
+
+// The power of ten that the last digit stands for.
+pub spec fn Number.place(self) -> Int { @exponent.value() }
+
+// The exact value, counted in units of ten to the power of `unit`, which is at most its place.
+pub spec fn Number.in_units(self, unit: Int) -> Int {
+  @digits.value() * big.power(10, @place() - unit)
+}
+
+pub spec fn Number.is_less(self, other: Number) -> Bool {
+  unit = min(@place(), other.place())
+  @in_units(unit) < other.in_units(unit)
+}
 
 pub fn Number.one() -> Number {
   Number { digits: Integer.from_int(1), exponent: Integer.from_int(0) }
@@ -37,6 +52,8 @@ pub fn Number.times(self, other: Number) -> Number {
 
 // Returns -1, 0 or 1, as this number is less than, equal to or greater than `other`.
 pub fn Number.compare(self, other: Number) -> Int {
+  claim (result < 0) == @is_less(other) and (result > 0) == other.is_less(self)
+
   match @exponent.compare(other.exponent) {
     0 => @digits.compare(other.digits)
     1 => compare_shifted(@digits, @exponent.sub(other.exponent), other.digits)
@@ -46,11 +63,16 @@ pub fn Number.compare(self, other: Number) -> Int {
 
 // Compares `digits` followed by that many zeros with `other`.
 fn compare_shifted(digits: Integer, zeros: Integer, other: Integer) -> Int {
-  if zeros.to_int() is some(count) and count <= other.magnitude.bit_length() {
+  proved require zeros.value() >= 0
+  claim result == (digits.value() * big.power(10, zeros.value()) - other.value()).sign()
+
+  bits = other.magnitude.bit_length()
+  if zeros.to_int() is some(count) and count <= bits {
     return digits.mul(Integer.from_int(10).pow(count)).compare(other)
   }
 
   // The zeros may be too many to write out, and they make any digit outweigh `other`.
+  proof tens_outgrow_twos(bits, zeros.value())
   if digits.is_zero() { -other.sign() } else { digits.sign() }
 }
 
