@@ -5,7 +5,9 @@ import ./level_order
 import ./number { Number }
 import ./syntax { name_text }
 
-pub data Dataset { row_count: Size, variables: Map<Text, Variable> }
+pub type Dataset { pub readonly row_count: Size, pub readonly variables: Map<Text, Variable> }
+  // Each variable has one value for each row.
+  claim every _, variable in @variables { variable.row_count() == @row_count }
 
 pub fn Dataset.variable(self, name: Str) -> read Variable {
   @variables.get(name) else panic("each of the model's variables was read")
@@ -14,7 +16,26 @@ pub fn Dataset.variable(self, name: Str) -> read Variable {
 pub type Variable = numeric(List<Number>) | category(Category)
 
 // The first level is the baseline. `row_levels` has the position of each row's level.
-pub data Category { levels: List<Text>, row_levels: List<Int> } where levels.size > 0
+pub type Category { pub readonly levels: List<Text>, pub readonly row_levels: List<Int> }
+  where levels.size > 0
+  claim @levels.all_distinct(level => level)
+  claim every level in @row_levels { 0 <= level < @levels.size }
+
+pub spec fn Variable.row_count(self) -> Int {
+  match self {
+    :numeric(values) => values.size
+    :category(category) => category.row_levels.size
+  }
+}
+
+// Whether the variable's value in this row is what a cell with this text says.
+pub spec fn Variable.holds(self, row: Int, text: Text) -> Bool {
+  match self {
+    :numeric(values) => 0 <= row < values.size and Number.parse(text) == values[row]
+    :category(category) =>
+      category.row_levels.get(row) is some(at) and category.levels.get(at) == text
+  }
+}
 
 // What the user has said about the columns. One that has a baseline is a category too.
 pub data Choices { categories: List<Text> = [], baselines: List<(Text, Text)> = [] }
@@ -49,10 +70,51 @@ pub fn Problem.message(self) -> Text {
 // What other programs write for a missing value. As a level, NA could also be Namibia.
 const missing_marks: List<Text> = ["NA", "N/A", "#N/A", "NaN", "nan", "NULL", "."]
 
+// The header and then each row, as the csv library defines them.
+spec fn rows_of(text: Str) -> List<List<List<u8>>> {
+  csv.table_of(csv.without_bom(text, true), ',')
+}
+
+// Whether `text` is what's written in a row's cell, once that's trimmed and composed.
+spec fn has_cell(row: [List<u8>], position: Int, text: Text) -> Bool {
+  0 <= position < row.size and any written: Text {
+    written.bytes == row[position] and cleaned(written) returns _ and cleaned(written) == text
+  }
+}
+
+// Whether each of the variable's values is that of its own row's cell, under the heading `name`.
+spec fn Variable.is_column(self, name: Text, rows: [List<List<u8>>]) -> Bool {
+  rows.size > 0 and any position: Int {
+    has_cell(rows[0], position, name) and every row in 0..rows.size - 1 {
+      any text: Text {
+        has_cell(rows[row + 1], position, text) and @holds(row, text)
+      }
+    }
+  }
+}
+
 pub fn read(text: Str, names: [Text], choices: Choices) -> Dataset {
+  claim if succeeds { result.row_count == rows_of(text).size - 1 }
+  claim if succeeds {
+    every name in names {
+      result.variables.get(name) is some(variable) and variable.is_column(name, rows_of(text))
+    }
+  }
+
   var reader = csv.named_reader(text, ',')
+  proof csv.table_splits_at_first_record(reader.names, csv.without_bom(text, true), ',')
+  spec header = reader.names
+  spec body = csv.table_of(reader.remaining(), ',')
   reader.rename_columns(name => cleaned(name))
   if reader.names.is_empty() { fail Problem.no_rows }
+  prove reader.names.size == header.size
+  prove every at in 0..header.size {
+    cleaned(header[at]) returns _ and cleaned(header[at]) == reader.names[at]
+  }
+
+  prove body == csv.table_of(reader.remaining(), ',')
+  prove rows_of(text).size > 0 and rows_of(text)[1..] == body
+  prove every at in 0..header.size { has_cell(rows_of(text)[0], at, reader.names[at]) }
 
   var categories = Set.of(choices.categories.map(name => cleaned(name)))
   var baselines = Map<Text, Text>()
@@ -65,22 +127,76 @@ pub fn read(text: Str, names: [Text], choices: Choices) -> Dataset {
   for name in categories { _ = position_of(name, reader.names) }
   positions = names.map(name => position_of(name, reader.names))
 
-  var columns = List.filled(names.size, List<Cell>()), row_count = 0
-  while reader.next() {
-    row_count += 1
-    for at, position in positions {
-      columns[at].push(Cell { line: reader.line, text: cleaned(reader.row[position]) })
-    }
-  }
-
+  prove every at in 0..names.size { has_cell(rows_of(text)[0], positions[at], names[at]) }
+  (row_count, columns) = read_columns(edit reader, positions)
   if row_count == 0 { fail Problem.no_rows }
 
   var variables = Map<Text, Variable>()
   for at, name in names {
-    variables[name] = variable_of(name, columns[at], categories.has(name), baselines.get(name))
+    invariant every _, variable in variables { variable.row_count() == row_count }
+    invariant every done in names[..at] {
+      variables.get(done) is some(variable) and variable.is_column(done, rows_of(text))
+    }
+
+    variable = variable_of(name, columns[at], categories.has(name), baselines.get(name))
+    prove every row in 0..row_count {
+      has_cell(rows_of(text)[row + 1], positions[at], columns[at][row].text)
+        and variable.holds(row, columns[at][row].text)
+    }
+
+    prove variable.is_column(name, rows_of(text))
+    variables[name] = variable
   }
 
   Dataset { row_count, variables }
+}
+
+// Returns the number of rows that were left to read, and their cells at each of the positions.
+fn read_columns(edit reader: csv.Reader, positions: [Int]) -> (Size, List<List<Cell>>) {
+  proved require reader.separator_byte() == ',' and not reader.is_exact()
+  claim if succeeds { result.0 == csv.table_of((old reader).remaining(), ',').size }
+  claim if succeeds {
+    are_columns(result.1, positions, csv.table_of((old reader).remaining(), ','))
+  }
+
+  spec rows = csv.table_of(reader.remaining(), ',')
+  var columns = List.filled(positions.size, List<Cell>()), row_count = 0
+  while reader.next() {
+    invariant reader.separator_byte() == ',' and not reader.is_exact()
+    invariant 0 <= row_count <= rows.size
+      and rows[row_count..] == csv.table_of(reader.remaining(), ',')
+    invariant are_columns(columns, positions, rows[..row_count])
+
+    prove row_count < rows.size
+    prove every at in 0..reader.row.size { reader.row[at].bytes == rows[row_count][at] }
+    spec before = columns
+    for at, position in positions {
+      invariant columns.size == positions.size
+      invariant every k in 0..at { are_cells(columns[k], positions[k], rows[..row_count + 1]) }
+      invariant every k in at..positions.size {
+        are_cells(columns[k], positions[k], rows[..row_count])
+      }
+
+      text = cleaned(reader.row[position])
+      prove has_cell(rows[row_count], position, text)
+      columns[at].push(Cell { line: reader.line, text })
+      prove are_cells(columns[at], position, rows[..row_count + 1])
+    }
+
+    row_count += 1
+  }
+
+  (row_count, columns)
+}
+
+spec fn are_columns(columns: [List<Cell>], positions: [Int], rows: [List<List<u8>>]) -> Bool {
+  columns.size == positions.size
+    and every at in 0..positions.size { are_cells(columns[at], positions[at], rows) }
+}
+
+spec fn are_cells(cells: [Cell], position: Int, rows: [List<List<u8>>]) -> Bool {
+  cells.size == rows.size
+    and every row in 0..rows.size { has_cell(rows[row], position, cells[row].text) }
 }
 
 // Texts that look alike have to be alike, or one level would be split in two.
@@ -90,7 +206,41 @@ fn position_of(name: Text, header: [Text]) -> Int {
   header.find(name) else fail Problem.no_column(name)
 }
 
+spec fn is_missing(text: Text, is_declared_category: Bool) -> Bool {
+  text == "" or (not is_declared_category and missing_marks.has(text))
+}
+
+spec fn is_number(text: Text) -> Bool { Number.parse(text) is not none }
+
 fn variable_of(name: Str, cells: [Cell], is_declared_category: Bool, baseline: Text?) -> Variable {
+  claim if succeeds {
+    result.row_count() == cells.size
+      and every row in 0..cells.size { result.holds(row, cells[row].text) }
+  }
+
+  // Nothing is guessed for a missing value, and a column is numeric just when it's all numbers.
+  claim if succeeds {
+    every cell in cells { not is_missing(cell.text, is_declared_category) }
+  }
+
+  claim if succeeds {
+    (result is :numeric(_))
+      == (not is_declared_category and every cell in cells { is_number(cell.text) })
+  }
+
+  claim if succeeds and result is :category(_) and not is_declared_category {
+    every cell in cells { not is_number(cell.text) }
+  }
+
+  // A complete column of one kind is accepted, unless it lacks the chosen baseline.
+  claim if fails {
+    (any cell in cells { is_missing(cell.text, is_declared_category) })
+      or (not is_declared_category
+        and (any cell in cells { is_number(cell.text) })
+        and (any cell in cells { not is_number(cell.text) }))
+      or (baseline is some(level) and every cell in cells { cell.text != level })
+  }
+
   for cell in cells {
     if cell.text.is_empty() or (missing_marks.has(cell.text) and not is_declared_category) {
       fail Problem.missing_value(name, cell)
@@ -112,14 +262,47 @@ fn variable_of(name: Str, cells: [Cell], is_declared_category: Bool, baseline: T
 }
 
 fn category_of(name: Str, cells: [Cell], baseline: Text?) -> Category {
+  claim if succeeds {
+    result.row_levels.size == cells.size
+      and every row in 0..cells.size { result.levels[result.row_levels[row]] == cells[row].text }
+  }
+
+  // No level is made up.
+  claim if succeeds {
+    every level in result.levels {
+      any cell in cells { cell.text == level }
+    }
+  }
+
+  claim if succeeds and baseline is some(level) { result.levels[0] == level }
+  claim if succeeds and level_order.can_be_compared(result.levels) {
+    level_order.is_in_order(result.levels[Int(baseline is not none)..])
+  }
+
+  claim fails == (baseline is some(level) and every cell in cells { cell.text != level })
+
   var levels = level_order.sorted(Set.of(cells.map(cell => cell.text)).keys())
+  prove levels.all_distinct(level => level)
+  prove every level: Text {
+    levels.has(level) == any cell in cells { cell.text == level }
+  }
+
+  spec in_order = levels
   if baseline is some(level) {
     at = levels.find(level) else fail Problem.no_level(name, level)
     _ = levels.remove(at)
     levels.insert(0, level)
   }
 
+  prove levels.all_distinct(level => level)
+  prove every level in levels {
+    any cell in cells { cell.text == level }
+  }
+
+  prove every level in in_order { levels.has(level) }
+  prove if level_order.can_be_compared(levels) { level_order.is_in_order(in_order) }
   positions = Set.of(levels)
+  prove positions.keys() == levels
   row_levels = cells.map(cell => positions.position(cell.text) else panic("each cell is a level"))
   Category { levels, row_levels }
 }

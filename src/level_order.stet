@@ -19,17 +19,22 @@ pub spec fn precedes(a: Level, b: Level) -> Bool {
   }
 }
 
+pub spec fn is_in_order(texts: [Text]) -> Bool {
+  every i in 0..texts.size {
+    every j in 0..i { not precedes(Level.of(texts[i]), Level.of(texts[j])) }
+  }
+}
+
+// This only says that there's memory enough to compare any two of them.
+pub spec fn can_be_compared(texts: [Text]) -> Bool {
+  every a in texts {
+    every b in texts { Level.of(a).is_before(Level.of(b)) returns _ }
+  }
+}
+
 pub fn sorted(texts: [Text]) -> List<Text> {
   claim is_permutation(result, texts)
-
-  // The condition only says that there's memory enough to compare them.
-  claim if every a in texts {
-    every b in texts { Level.of(a).is_before(Level.of(b)) returns _ }
-  } {
-    every i in 0..result.size {
-      every j in 0..i { not precedes(Level.of(result[i]), Level.of(result[j])) }
-    }
-  }
+  claim if can_be_compared(texts) { is_in_order(result) }
 
   var levels = texts.map(text => Level.of(text))
   spec unsorted = levels
