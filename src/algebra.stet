@@ -42,6 +42,13 @@ pub fn combine(left: Set<Term>, right: Set<Term>) -> Set<Term> {
     }
   }
 
+  // The same, by the variables alone.
+  claim every term: Term {
+    result.has(term) == any a in left {
+      any b in right { term.joins(a, b) }
+    }
+  }
+
   var terms = Set<Term>()
   for a in left { terms.extend(right.map(b => a.combined(b))) }
 
@@ -59,15 +66,61 @@ pub fn cross(left: Set<Term>, right: Set<Term>) -> Set<Term> {
 
 pub type Exponent = Int where it >= 1
 
+// Whether `term` is a combination of at least one of the base's terms, and at most `most` of them.
+pub spec fn is_in_power(term: Term, base: Set<Term>, most: Int) -> Bool {
+  decreases most
+
+  if most <= 1 { return base.has(term) }
+  is_in_power(term, base, most - 1) or any a: Term {
+    is_in_power(a, base, most - 1) and any b in base { term.joins(a, b) }
+  }
+}
+
 // `base^exponent`: every combination of up to that many of the base's terms.
 pub fn power(base: Set<Term>, exponent: Exponent) -> Set<Term> {
+  claim every term: Term { result.has(term) == is_in_power(term, base, exponent) }
+
   var terms = copy base, newest = copy base
-  for _ in 1..exponent {
+  for round in 1..exponent {
+    invariant every term: Term { terms.has(term) == is_in_power(term, base, round) }
+    invariant every term in newest { terms.has(term) }
+    invariant every a in terms {
+      newest.has(a) or every b in base {
+        every term: Term {
+          if term.joins(a, b) { terms.has(term) }
+        }
+      }
+    }
+
     // Only the last round's new terms can lead to more, so a huge exponent ends early.
     newest = combine(newest, base).difference(terms)
-    if newest.is_empty() { break }
+    prove every term: Term {
+      (terms.has(term) or newest.has(term)) == is_in_power(term, base, round + 1)
+    }
+
+    if newest.is_empty() {
+      proof power_stays(base, round, exponent)
+      break
+    }
+
     terms.add_all(newest)
   }
 
   terms
+}
+
+// Once a round adds nothing, no later one does.
+proof fn power_stays(base: Set<Term>, round: Int, most: Int) {
+  require 1 <= round <= most
+  require every term: Term {
+    is_in_power(term, base, round + 1) == is_in_power(term, base, round)
+  }
+
+  claim every term: Term {
+    is_in_power(term, base, most) == is_in_power(term, base, round)
+  }
+
+  decreases most
+
+  if most > round { power_stays(base, round, most - 1) }
 }

@@ -29,9 +29,19 @@ pub fn Term.degree(self) -> Size { @variables.size }
 
 pub fn Term.is_intercept(self) -> Bool { @variables.is_empty() }
 
+// Whether this term has just the variables that `a` or `b` has.
+pub spec fn Term.joins(self, a: Term, b: Term) -> Bool {
+  every name: Text {
+    @variables.has(name) == (a.variables.has(name) or b.variables.has(name))
+  }
+}
+
 pub fn Term.combined(self, other: Term) -> Term {
-  claim every name: Text {
-    result.variables.has(name) == (@variables.has(name) or other.variables.has(name))
+  claim result.joins(self, other)
+  claim every term: Term {
+    if term.joins(self, other) { term == result }
+  } by {
+    same_variables_same_term(term, result)
   }
 
   Term.of(@variables + other.variables)
