@@ -30,6 +30,12 @@ pub fn apply_in_order(changes: [Change]) -> Set<Term> {
   terms
 }
 
+pub spec fn is_combination(term: Term, left: Set<Term>, right: Set<Term>) -> Bool {
+  any a in left {
+    any b in right { term.joins(a, b) }
+  }
+}
+
 // `left:right`
 pub fn combine(left: Set<Term>, right: Set<Term>) -> Set<Term> {
   claim every a in left {
@@ -42,12 +48,7 @@ pub fn combine(left: Set<Term>, right: Set<Term>) -> Set<Term> {
     }
   }
 
-  // The same, by the variables alone.
-  claim every term: Term {
-    result.has(term) == any a in left {
-      any b in right { term.joins(a, b) }
-    }
-  }
+  claim every term: Term { result.has(term) == is_combination(term, left, right) }
 
   var terms = Set<Term>()
   for a in left { terms.extend(right.map(b => a.combined(b))) }
@@ -58,7 +59,7 @@ pub fn combine(left: Set<Term>, right: Set<Term>) -> Set<Term> {
 // `left*right`
 pub fn cross(left: Set<Term>, right: Set<Term>) -> Set<Term> {
   claim every term: Term {
-    result.has(term) == (left.has(term) or right.has(term) or combine(left, right).has(term))
+    result.has(term) == (left.has(term) or right.has(term) or is_combination(term, left, right))
   }
 
   combine(left, right).union(left).union(right)
