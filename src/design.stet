@@ -3,7 +3,7 @@ import ./dataset { Dataset, Variable }
 import ./model
 import ./number { Number }
 import ./syntax
-import ./term { Term }
+import ./term { Term, same_variables_same_term }
 
 // What one variable contributes to a column: its value, or whether the row has a certain level.
 pub type Factor = value | indicator(level: Int)
@@ -19,8 +19,65 @@ pub fn variable_names(terms: Set<Term>) -> List<Text> {
   Set.of(terms.keys().flat_map(term => term.variables)).keys().sorted()
 }
 
+// Whether this factor may stand for the variable `name` in a column of `term`.
+pub spec fn is_wanted(
+  factor: Factor,
+  name: Text,
+  variable: Variable,
+  term: Term,
+  terms: Set<Term>,
+) -> Bool {
+  match variable {
+    :numeric(_) => factor is :value
+    :category(category) => factor is :indicator(level)
+      and 0 <= level < category.levels.size
+      and (level > 0 or not is_covered(name, term, terms))
+  }
+}
+
+// Whether the model has the simpler term that covers a category's baseline: `term` without it.
+pub spec fn is_covered(name: Text, term: Term, terms: Set<Term>) -> Bool {
+  any simpler in terms {
+    every other: Text {
+      simpler.variables.has(other) == (term.variables.has(other) and other != name)
+    }
+  }
+}
+
+// Whether `factors` has a wanted factor for each of the first `count` variables of `term`.
+pub spec fn are_wanted(
+  factors: [Factor],
+  count: Int,
+  term: Term,
+  terms: Set<Term>,
+  sheet: Dataset,
+) -> Bool {
+  factors.size == count and count <= term.variables.size and every at in 0..count {
+    sheet.variables.get(term.variables[at]) is some(variable)
+      and is_wanted(factors[at], term.variables[at], variable, term, terms)
+  }
+}
+
+// Whether the block has each column that its term should have, just once, and no other.
+pub spec fn Block.is_complete(self, terms: Set<Term>, sheet: Dataset) -> Bool {
+  @columns.all_distinct(each => each) and every column: Column {
+    @columns.has(column) == are_wanted(column.factors, @term.variables.size, @term, terms, sheet)
+  }
+}
+
+// Whether there's one block for each of the terms, and no other, and each is complete.
+pub spec fn are_blocks_of(blocks: [Block], terms: Set<Term>, sheet: Dataset) -> Bool {
+  blocks.all_distinct(block => block.term)
+    and (every term in terms {
+      any block in blocks { block.term == term }
+    })
+    and every block in blocks { terms.has(block.term) and block.is_complete(terms, sheet) }
+}
+
 // Returns each term's columns. `sheet` has to have all of the terms' variables.
 pub fn blocks(terms: Set<Term>, sheet: Dataset) -> List<Block> {
+  claim are_blocks_of(result, terms, sheet)
+
   model.in_order(terms).map(term => Block { term, columns: columns_of(term, terms, sheet) })
 }
 
@@ -38,22 +95,93 @@ pub fn factors_of(name: Text, variable: Variable, term: Term, terms: Set<Term>) 
     every j in i + 1..result.size { result[i] != result[j] }
   }
 
+  claim every factor: Factor {
+    result.has(factor) == is_wanted(factor, name, variable, term, terms)
+  }
+
   :category(category) = variable else return [:value]
+  prove every simpler in terms {
+    if every other: Text {
+      simpler.variables.has(other) == (term.variables.has(other) and other != name)
+    } {
+      simpler == term.without(name)
+    }
+  } by {
+    same_variables_same_term(simpler, term.without(name))
+  }
+
+  prove is_covered(name, term, terms) == terms.has(term.without(name))
   first = if terms.has(term.without(name)) { 1 } else { 0 }
   List.filled_by(category.levels.size - first, at => Factor.indicator(first + at))
 }
 
 // Returns every way to choose one factor for each variable.
 fn columns_of(term: Term, terms: Set<Term>, sheet: Dataset) -> List<Column> {
+  claim result.all_distinct(each => each)
+  claim every column: Column {
+    result.has(column) == are_wanted(column.factors, term.variables.size, term, terms, sheet)
+  }
+
   var columns: List<Column> = [Column { factors: [] }]
-  for name in term.variables {
+  for at, name in term.variables {
+    invariant columns.all_distinct(each => each)
+    invariant every column: Column {
+      columns.has(column) == are_wanted(column.factors, at, term, terms, sheet)
+    }
+
     factors = factors_of(name, sheet.variable(name), term, terms)
-    columns = columns.flat_map(column => factors.map(factor => Column {
-      factors: column.factors + [factor],
-    }))
+    spec shorter = columns
+    columns = extended(columns, factors)
+    prove every column: Column {
+      columns.has(column) == are_wanted(column.factors, at + 1, term, terms, sheet)
+    } by {
+      if column.factors.size > 0 {
+        prove shorter.has(Column { factors: column.factors[..column.factors.size - 1] })
+          == are_wanted(column.factors[..column.factors.size - 1], at, term, terms, sheet)
+      }
+    }
   }
 
   columns
+}
+
+// Returns each of the columns followed by each of the factors.
+fn extended(columns: [Column], factors: [Factor]) -> List<Column> {
+  proved require columns.all_distinct(each => each), factors.all_distinct(each => each)
+  claim result.all_distinct(each => each)
+  claim every longer: Column { result.has(longer) == extends(longer, columns, factors) }
+
+  var all = List<Column>()
+  for i, column in columns {
+    invariant all.all_distinct(each => each)
+    invariant every longer: Column { all.has(longer) == extends(longer, columns[..i], factors) }
+
+    for j, factor in factors {
+      invariant all.all_distinct(each => each)
+      invariant every longer: Column {
+        all.has(longer)
+          == (extends(longer, columns[..i], factors) or extends(longer, [column], factors[..j]))
+      }
+
+      next = Column { factors: column.factors + [factor] }
+      prove next.factors[..next.factors.size - 1] == column.factors
+      prove not all.has(next)
+      prove every longer: Column {
+        extends(longer, [column], factors[..j + 1])
+          == (extends(longer, [column], factors[..j]) or longer == next)
+      }
+
+      all.push(next)
+    }
+  }
+
+  all
+}
+
+spec fn extends(longer: Column, columns: [Column], factors: [Factor]) -> Bool {
+  last = longer.factors.last() else return false
+  factors.has(last)
+    and any column in columns { column.factors == longer.factors[..longer.factors.size - 1] }
 }
 
 pub fn Block.headings(self, sheet: Dataset) -> List<Text> {
