@@ -12,7 +12,8 @@ pub fn Level.of(text: Text) -> Level { Level { text, value: Number.parse(text) }
 // as 02 and 2, go by character code.
 pub spec fn precedes(a: Level, b: Level) -> Bool {
   match (a.value, b.value) {
-    (some(x), some(y)) => x.is_less(y) or (not y.is_less(x) and a.text < b.text)
+    (some(x), some(y)) =>
+      x.value().is_less(y.value()) or (not y.value().is_less(x.value()) and a.text < b.text)
     (some(_), none) => true
     (none, some(_)) => false
     (none, none) => a.text < b.text

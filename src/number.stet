@@ -1,30 +1,30 @@
 // Exact decimal numbers of any size, so that 0.1 times 3 is 0.3 and a long number keeps its digits.
 import big { Integer }
+import ./numeral { Value }
 
 part proofs/number
 
 // The value is `digits` times ten to the power of `exponent`.
 pub type Number { digits: Integer, exponent: Integer }
 
-// The power of ten that the last digit stands for.
-pub spec fn Number.place(self) -> Int { @exponent.value() }
-
-// The exact value, counted in units of ten to the power of `unit`, which is at most its place.
-pub spec fn Number.in_units(self, unit: Int) -> Int {
-  @digits.value() * big.power(10, @place() - unit)
-}
-
-pub spec fn Number.is_less(self, other: Number) -> Bool {
-  unit = min(@place(), other.place())
-  @in_units(unit) < other.in_units(unit)
+pub spec fn Number.value(self) -> Value {
+  Value { digits: @digits.value(), place: @exponent.value() }
 }
 
 pub fn Number.one() -> Number {
+  claim result.value() == Value { digits: 1, place: 0 }
+
   Number { digits: Integer.from_int(1), exponent: Integer.from_int(0) }
 }
 
 // Reads forms such as 12, -0.5, .5, 3. and 1.2e-3.
 pub fn Number.parse(text: Str) -> Number? {
+  claim if result is some(number) {
+    numeral.value_of(text) == number.value()
+  } else {
+    numeral.value_of(text) is none
+  }
+
   lowered = text.lower_ascii()
   (mantissa, exponent_text) = lowered.cut('e')
   (whole, after_point) = mantissa.cut('.')
@@ -39,6 +39,12 @@ pub fn Number.parse(text: Str) -> Number? {
 fn is_digits(text: Str) -> Bool { text.bytes.all(byte => byte.is_digit()) }
 
 fn parse_integer(text: Str) -> Integer? {
+  claim if result is some(integer) {
+    parsed_int(text) == integer.value()
+  } else {
+    parsed_int(text) is none
+  }
+
   unsigned = text.strip_prefix("-") else text.strip_prefix("+") else text
   if unsigned.is_empty() or not is_digits(unsigned) { return none }
 
@@ -47,12 +53,15 @@ fn parse_integer(text: Str) -> Integer? {
 }
 
 pub fn Number.times(self, other: Number) -> Number {
+  claim result.value() == @value().times(other.value())
+
   Number { digits: @digits.mul(other.digits), exponent: @exponent.add(other.exponent) }
 }
 
 // Returns -1, 0 or 1, as this number is less than, equal to or greater than `other`.
 pub fn Number.compare(self, other: Number) -> Int {
-  claim (result < 0) == @is_less(other) and (result > 0) == other.is_less(self)
+  claim (result < 0) == @value().is_less(other.value())
+    and (result > 0) == other.value().is_less(@value())
 
   match @exponent.compare(other.exponent) {
     0 => @digits.compare(other.digits)

@@ -5,14 +5,14 @@ proof fn precedes_is_an_order(a: Level, b: Level, c: Level) {
   claim if precedes(a, c) { precedes(a, b) or precedes(b, c) }
 
   if a.value is some(x) and b.value is some(y) {
-    number.less_is_an_order(x, y, y)
+    number.less_is_an_order(x.value(), y.value(), y.value())
     if c.value is some(z) {
-      number.less_is_an_order(x, y, z)
-      number.less_is_an_order(y, z, x)
-      number.less_is_an_order(z, x, y)
-      number.less_is_an_order(x, z, y)
-      number.less_is_an_order(y, x, z)
-      number.less_is_an_order(z, y, x)
+      number.less_is_an_order(x.value(), y.value(), z.value())
+      number.less_is_an_order(y.value(), z.value(), x.value())
+      number.less_is_an_order(z.value(), x.value(), y.value())
+      number.less_is_an_order(x.value(), z.value(), y.value())
+      number.less_is_an_order(y.value(), x.value(), z.value())
+      number.less_is_an_order(z.value(), y.value(), x.value())
     }
   }
 }
