@@ -25,6 +25,10 @@ pub spec fn are_digits(text: [u8]) -> Bool {
   every c in text { '0' <= c <= '9' }
 }
 
+pub spec fn spells(text: [u8], value: Value) -> Bool {
+  value_of(text) is some(written) and written.equals(value)
+}
+
 // Returns none if the text isn't a number.
 pub spec fn value_of(text: [u8]) -> Value? {
   (mantissa, exponent_text) = text.lower_ascii().cut('e')

@@ -29,3 +29,140 @@ pub proof fn less_is_an_order(a: Value, b: Value, c: Value) {
   compares_in_any_unit(b, c, unit)
   compares_in_any_unit(a, c, unit)
 }
+
+// The same number, with more zeros among its digits.
+spec fn padded(value: Value, zeros: Int) -> Value {
+  Value { digits: value.digits * big.power(10, zeros), place: value.place - zeros }
+}
+
+proof fn padding_keeps_value(value: Value, a: Int, b: Int) {
+  require a >= 0, b >= 0
+  claim padded(value, a).equals(padded(value, b))
+
+  big.exponents_add(10, a, max(a, b) - a)
+  big.exponents_add(10, b, max(a, b) - b)
+}
+
+spec fn are_zeros(text: [u8]) -> Bool {
+  every c in text { c == '0' }
+}
+
+proof fn leading_zeros(zeros: [u8], digits: [u8]) {
+  require are_zeros(zeros)
+  claim value_of_digits(zeros + digits, 10) == value_of_digits(digits, 10)
+  decreases zeros.size + digits.size
+
+  if digits.size > 0 {
+    leading_zeros(zeros, digits[..digits.size - 1])
+    prove (zeros + digits)[..zeros.size + digits.size - 1] == zeros + digits[..digits.size - 1]
+  } else if zeros.size > 0 {
+    leading_zeros(zeros[..zeros.size - 1], digits)
+  }
+}
+
+proof fn trailing_zeros(digits: [u8], zeros: [u8]) {
+  require are_zeros(zeros)
+  claim value_of_digits(digits + zeros, 10)
+    == value_of_digits(digits, 10) * big.power(10, zeros.size)
+
+  if zeros.size > 0 {
+    trailing_zeros(digits, zeros[..zeros.size - 1])
+    prove (digits + zeros)[..digits.size + zeros.size - 1] == digits + zeros[..zeros.size - 1]
+  }
+}
+
+proof fn trimming_keeps_value(whole: Int, digits: [u8]) {
+  require whole > 0, digits == decimal(whole).trim_chars("0")
+  claim 0 < digits.size <= decimal(whole).size and numeral.are_digits(digits)
+  claim whole == value_of_digits(digits, 10) * big.power(10, decimal(whole).size - digits.size)
+
+  all = decimal(whole)
+  decimal_back(whole)
+  prove all[0] != '0'
+  prove digits == all[..digits.size]
+  prove are_zeros(all[digits.size..])
+  prove all == digits + all[digits.size..]
+  trailing_zeros(digits, all[digits.size..])
+}
+
+proof fn reads_without_point(whole: [u8]) {
+  require whole.size > 0, numeral.are_digits(whole)
+  claim numeral.mantissa_value(whole) == Value { digits: value_of_digits(whole, 10), place: 0 }
+}
+
+proof fn reads_with_point(whole: [u8], fraction: [u8]) {
+  require whole.size > 0, numeral.are_digits(whole), numeral.are_digits(fraction)
+  claim numeral.mantissa_value(whole + "." + fraction)
+    == Value { digits: value_of_digits(whole + fraction, 10), place: -fraction.size }
+
+  cuts_at(whole, '.', fraction)
+}
+
+proof fn cuts_at(before: [u8], mark: u8, after: [u8]) {
+  require not before.has(mark)
+  claim (before + [mark] + after).cut(mark) == (before, some(after))
+
+  prove (before + [mark] + after)[before.size] == mark
+  prove (before + [mark] + after).find(mark) == before.size
+}
+
+spec fn is_unsigned(text: [u8]) -> Bool {
+  text.size > 0 and text[0] != '.' and every c in text { '0' <= c <= '9' or c == '.' }
+}
+
+spec fn signed(sign: [u8], magnitude: Int) -> Int {
+  if sign == "-" { -magnitude } else { magnitude }
+}
+
+proof fn reads_with_sign(sign: [u8], unsigned: [u8]) {
+  require sign == "" or sign == "-", is_unsigned(unsigned)
+  claim if numeral.mantissa_value(unsigned) is some(value) {
+    numeral.mantissa_value(sign + unsigned)
+      == Value { digits: signed(sign, value.digits), place: value.place }
+  }
+
+  (whole, after_point) = unsigned.cut('.')
+  if after_point is some(fraction) {
+    cuts_at(sign + whole, '.', fraction)
+    prove sign + unsigned == sign + whole + ['.'] + fraction
+    prove (sign + whole + fraction)[sign.size..] == whole + fraction
+  } else {
+    prove (sign + unsigned).find('.') is none
+    prove (sign + whole)[sign.size..] == whole
+  }
+}
+
+proof fn reads_without_exponent(sign: [u8], unsigned: [u8]) {
+  require sign == "" or sign == "-", is_unsigned(unsigned)
+  claim if numeral.mantissa_value(unsigned) is some(value) {
+    numeral.value_of(sign + unsigned)
+      == Value { digits: signed(sign, value.digits), place: value.place }
+  }
+
+  reads_with_sign(sign, unsigned)
+  prove (sign + unsigned).lower_ascii() == sign + unsigned
+  prove (sign + unsigned).find('e') is none
+}
+
+proof fn reads_with_exponent(sign: [u8], unsigned: [u8], exponent: Int) {
+  require sign == "" or sign == "-", is_unsigned(unsigned)
+  claim if numeral.mantissa_value(unsigned) is some(value) {
+    numeral.value_of(sign + unsigned + "e" + signed_decimal(exponent))
+      == Value { digits: signed(sign, value.digits), place: value.place + exponent }
+  }
+
+  text = sign + unsigned + "e" + signed_decimal(exponent)
+  reads_with_sign(sign, unsigned)
+  decimal_back(exponent.abs())
+  prove parsed_int(signed_decimal(exponent)) == exponent
+  prove text.lower_ascii() == text
+  cuts_at(sign + unsigned, 'e', signed_decimal(exponent))
+}
+
+pub proof fn zero_is_spelled(value: Value) {
+  require value.digits == 0
+  claim numeral.spells("0", value)
+
+  reads_without_point("0")
+  reads_without_exponent("", "0")
+}
