@@ -2,8 +2,11 @@
 import ./dataset { Dataset, Variable }
 import ./model
 import ./number { Number }
+import ./numeral { Value }
 import ./syntax
 import ./term { Term, same_variables_same_term }
+
+part proofs/design
 
 // What one variable contributes to a column: its value, or whether the row has a certain level.
 pub type Factor = value | indicator(level: Int)
@@ -13,7 +16,8 @@ pub const baseline = Factor.indicator(0)
 // A column is the product of one factor for each of its term's variables, in the term's order.
 pub data Column { factors: List<Factor> }
 
-pub data Block { term: Term, columns: List<Column> }
+pub type Block { pub readonly term: Term, pub readonly columns: List<Column> }
+  claim every column in @columns { column.factors.size == @term.variables.size }
 
 pub fn variable_names(terms: Set<Term>) -> List<Text> {
   Set.of(terms.keys().flat_map(term => term.variables)).keys().sorted()
@@ -184,14 +188,40 @@ spec fn extends(longer: Column, columns: [Column], factors: [Factor]) -> Bool {
     and any column in columns { column.factors == longer.factors[..longer.factors.size - 1] }
 }
 
-pub fn Block.headings(self, sheet: Dataset) -> List<Text> {
-  if @term.is_intercept() { return ["(Intercept)"] }
+// All of the blocks' columns, each with its term, in the order that they're printed.
+pub spec fn all_columns(blocks: [Block]) -> [(Term, Column)] {
+  last = blocks.last() else return []
+  all_columns(blocks[..blocks.size - 1]) + last.columns.map(column => (last.term, column))
+}
 
-  @columns.map(column => {
-    List
-      .filled_by(@term.degree(), at => factor_text(@term.variables[at], column.factors[at], sheet))
-      .join(":")
-  })
+pub fn heading_row(blocks: [Block], sheet: Dataset) -> List<Text> {
+  claim are_headings(result, all_columns(blocks), sheet)
+
+  var row = List<Text>()
+  for at, block in blocks {
+    invariant are_headings(row, all_columns(blocks[..at]), sheet)
+
+    row.append(block.headings(sheet))
+  }
+
+  row
+}
+
+pub spec fn are_headings(texts: [Text], columns: [(Term, Column)], sheet: Dataset) -> Bool {
+  texts.size == columns.size
+    and every at in 0..columns.size { texts[at] == heading(columns[at].0, columns[at].1, sheet) }
+}
+
+pub fn Block.headings(self, sheet: Dataset) -> List<Text> {
+  @columns.map(column => heading(@term, column, sheet))
+}
+
+pub fn heading(term: Term, column: Column, sheet: Dataset) -> Text {
+  if term.is_intercept() { return "(Intercept)" }
+
+  List
+    .filled_by(term.degree(), at => factor_text(term.variables[at], column.factors[at], sheet))
+    .join(":")
 }
 
 // A level's ] is doubled, so that no level can imitate another column's heading.
@@ -203,11 +233,60 @@ fn factor_text(name: Text, factor: Factor, sheet: Dataset) -> Text {
   syntax.name_text(name)
 }
 
+// A numeric variable contributes its value, and an indicator 1 if the row has its level, or else 0.
+pub spec fn factor_value(factor: Factor, name: Text, sheet: Dataset, row: Int) -> Value {
+  match (factor, sheet.variables.get(name)) {
+    (:value, some(:numeric(values))) if 0 <= row < values.size => values[row].value()
+    (:indicator(level), some(:category(category)))
+      if category.row_levels.get(row) == level => Value { digits: 1, place: 0 }
+    else => Value { digits: 0, place: 0 }
+  }
+}
+
+// The product of what each factor contributes, for the variable in the same position.
+pub spec fn cell_value(factors: [Factor], names: [Text], sheet: Dataset, row: Int) -> Value {
+  if factors.size == 0 or names.size == 0 { return Value { digits: 1, place: 0 } }
+  cell_value(factors[..factors.size - 1], names[..names.size - 1], sheet, row)
+    .times(factor_value(factors[factors.size - 1], names[names.size - 1], sheet, row))
+}
+
+// Whether the texts spell each column's exact value in this row.
+pub spec fn are_cells(texts: [Text], columns: [(Term, Column)], sheet: Dataset, row: Int) -> Bool {
+  texts.size == columns.size and every at in 0..columns.size {
+    numeral.spells(
+      texts[at],
+      cell_value(columns[at].1.factors, columns[at].0.variables, sheet, row),
+    )
+  }
+}
+
+pub fn number_row(blocks: [Block], sheet: Dataset, row: Int) -> List<Text> {
+  claim are_cells(result, all_columns(blocks), sheet, row)
+
+  var cells = List<Text>()
+  for at, block in blocks {
+    invariant are_cells(cells, all_columns(blocks[..at]), sheet, row)
+
+    cells.append(block.cells(sheet, row))
+  }
+
+  cells
+}
+
 // In each row, just one column of a term can have all of its indicators at 1. It gets the product
 // of the numeric variables, and the rest get 0.
-pub fn Block.cells(self, sheet: Dataset, row: Int) -> List<Text> {
+fn Block.cells(self, sheet: Dataset, row: Int) -> List<Text> {
+  claim result.size == @columns.size and every at in 0..result.size {
+    numeral.spells(result[at], cell_value(@columns[at].factors, @term.variables, sheet, row))
+  }
+
   var product = Number.one(), matching = List<Factor>()
-  for name in @term.variables {
+  for at, name in @term.variables {
+    invariant matching.size == at
+      and product.value() == cell_value(matching, @term.variables[..at], sheet, row)
+    invariant every k in 0..at { is_only_factor(matching[k], @term.variables[k], sheet, row) }
+
+    spec before = matching
     match sheet.variable(name) {
       :numeric(values) => {
         product = product.times(values[row])
@@ -215,6 +294,17 @@ pub fn Block.cells(self, sheet: Dataset, row: Int) -> List<Text> {
       }
       :category(category) => matching.push(:indicator(category.row_levels[row]))
     }
+
+    prove matching[..at] == before
+  }
+
+  prove every column in @columns {
+    if column.factors != matching {
+      numeral.spells("0", cell_value(column.factors, @term.variables, sheet, row))
+    }
+  } by {
+    other_cells_are_zero(column.factors, matching, @term.variables, sheet, row)
+    number.zero_is_spelled(cell_value(column.factors, @term.variables, sheet, row))
   }
 
   @columns.map(column => if column.factors == matching { product.text() } else { "0" })

@@ -6,8 +6,7 @@ fn matrix(formula: Str, text: Str) -> List<List<Text>> {
   terms = model.expand(parser.parse(formula)).terms
   sheet = dataset.read(text, variable_names(terms), dataset.Choices {})
   all = blocks(terms, sheet)
-  [all.flat_map(block => block.headings(sheet))]
-    + List.filled_by(sheet.row_count, row => all.flat_map(block => block.cells(sheet, row)))
+  [heading_row(all, sheet)] + List.filled_by(sheet.row_count, row => number_row(all, sheet, row))
 }
 
 const survey = "x,r,s\n2,e,f\n0.5,n,m\n-3,w,m\n"

@@ -88,10 +88,10 @@ fn print(text: Str) { io.with_stdout(add => add(text)) }
 fn print_columns(blocks: [Block], sheet: Dataset) {
   var writer = csv.Writer.for_programs(',', line_ending: :lf)
   io.with_stdout(add => {
-    writer.write_row(blocks.flat_map(block => block.headings(sheet)))
+    writer.write_row(design.heading_row(blocks, sheet))
     add(writer.take_text())
     for row in 0..sheet.row_count {
-      writer.write_row(blocks.flat_map(block => block.cells(sheet, row)))
+      writer.write_row(design.number_row(blocks, sheet, row))
       add(writer.take_text())
     }
   })
