@@ -71,7 +71,7 @@ pub fn Problem.message(self) -> Text {
 const missing_marks: List<Text> = ["NA", "N/A", "#N/A", "NaN", "nan", "NULL", "."]
 
 // The header and then each row, as the csv library defines them.
-spec fn rows_of(text: Str) -> List<List<List<u8>>> {
+spec fn rows_of(text: [u8]) -> List<List<List<u8>>> {
   csv.table_of(csv.without_bom(text, true), ',')
 }
 
@@ -93,13 +93,15 @@ spec fn Variable.is_column(self, name: Text, rows: [List<List<u8>>]) -> Bool {
   }
 }
 
-pub fn read(text: Str, names: [Text], choices: Choices) -> Dataset {
-  claim if succeeds { result.row_count == rows_of(text).size - 1 }
-  claim if succeeds {
-    every name in names {
-      result.variables.get(name) is some(variable) and variable.is_column(name, rows_of(text))
-    }
+// Whether the dataset has each of the table's rows, and each of these columns.
+pub spec fn Dataset.is_read_from(self, text: [u8], names: [Text]) -> Bool {
+  @row_count == rows_of(text).size - 1 and every name in names {
+    @variables.get(name) is some(variable) and variable.is_column(name, rows_of(text))
   }
+}
+
+pub fn read(text: Str, names: [Text], choices: Choices) -> Dataset {
+  claim if succeeds { result.is_read_from(text, names) }
 
   var reader = csv.named_reader(text, ',')
   proof csv.table_splits_at_first_record(reader.names, csv.without_bom(text, true), ',')

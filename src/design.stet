@@ -20,6 +20,10 @@ pub type Block { pub readonly term: Term, pub readonly columns: List<Column> }
   claim every column in @columns { column.factors.size == @term.variables.size }
 
 pub fn variable_names(terms: Set<Term>) -> List<Text> {
+  claim every name: Text {
+    result.has(name) == any term in terms { term.variables.has(name) }
+  }
+
   Set.of(terms.keys().flat_map(term => term.variables)).keys().sorted()
 }
 

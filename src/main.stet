@@ -10,9 +10,11 @@ import ./dataset { Dataset }
 import ./design { Block }
 import ./explain
 import ./explain_columns
+import ./meaning
 import ./model { Model }
 import ./parser
 import ./syntax { Formula }
+import ./term { Term }
 
 // Expands model formulas, such as 'income ~ (aid + region)^2 - region'.
 type Command =
@@ -42,6 +44,12 @@ const refused_code: u8 = 2
 const lost_output_code: u8 = 3
 
 fn read_formula(text: Str) -> (Formula, Model) {
+  claim if succeeds {
+    parser.parse(text) == result.0 and result.1.response == result.0.response and every term: Term {
+      result.1.terms.has(term) == meaning.formula_has(result.0, term)
+    }
+  }
+
   formula = parser.parse(text) catch e {
     fail Refusal {
       message: match e {
@@ -68,6 +76,10 @@ fn pointed_out(text: Str, mistake: scan.ParseError) -> Text {
 }
 
 fn read_table(file: cli.FileOrDash, names: [Text], options: ColumnOptions) -> Dataset {
+  claim if succeeds {
+    any io.Reader.read_all returned contents { result.is_read_from(contents, names) }
+  }
+
   bytes = io.reader_or_stdin(file.path()).read_all() catch e { fail Refusal { message: "{e}" } }
   source: Text = if file.file() is none { "standard input" } else { file.text() }
   text = bytes.utf8() else fail Refusal { message: "{source}: the table isn't UTF-8" }
@@ -84,20 +96,50 @@ fn read_table(file: cli.FileOrDash, names: [Text], options: ColumnOptions) -> Da
 
 fn print(text: Str) { io.with_stdout(add => add(text)) }
 
+fn csv_line(cells: [Text]) -> Text {
+  claim result == csv.format_row(cells, cells.size, ',') + "\n"
+
+  var writer = csv.Writer.for_programs(',', line_ending: :lf)
+  writer.write_row(cells)
+  writer.take_text()
+}
+
+fn heading_line(blocks: [Block], sheet: Dataset) -> Text {
+  csv_line(design.heading_row(blocks, sheet))
+}
+
+fn number_line(blocks: [Block], sheet: Dataset, row: Int) -> Text {
+  csv_line(design.number_row(blocks, sheet, row))
+}
+
+spec fn columns_text(blocks: [Block], sheet: Dataset) -> [u8] {
+  heading_line(blocks, sheet).bytes
+    + range_list(0, sheet.row_count).flat_map(row => number_line(blocks, sheet, row).bytes)
+}
+
 // Prints a row at a time, since the columns can be much larger than the table.
 fn print_columns(blocks: [Block], sheet: Dataset) {
-  var writer = csv.Writer.for_programs(',', line_ending: :lf)
+  claim if succeeds { io.printed() == columns_text(blocks, sheet) }
+
   io.with_stdout(add => {
-    writer.write_row(design.heading_row(blocks, sheet))
-    add(writer.take_text())
-    for row in 0..sheet.row_count {
-      writer.write_row(design.number_row(blocks, sheet, row))
-      add(writer.take_text())
-    }
+    add(heading_line(blocks, sheet))
+    for row in 0..sheet.row_count { add(number_line(blocks, sheet, row)) }
   })
 }
 
 fn run_columns(formula_text: Str, file: cli.FileOrDash, options: ColumnOptions) {
+  // All that's printed is the columns of this formula, over the table that was read.
+  claim if succeeds and not options.explain {
+    any read_formula(text) returned (_, given) {
+      text == formula_text and any read_table(_, names, _) returned loaded {
+        names == design.variable_names(given.terms) and any design.blocks returned found {
+          design.are_blocks_of(found, given.terms, loaded)
+            and io.printed() == columns_text(found, loaded)
+        }
+      }
+    }
+  }
+
   (_, expanded) = read_formula(formula_text)
   sheet = read_table(file, design.variable_names(expanded.terms), options)
   blocks = design.blocks(expanded.terms, sheet)
@@ -117,19 +159,27 @@ fn run_columns(formula_text: Str, file: cli.FileOrDash, options: ColumnOptions) 
 }
 
 // Returns the exit code.
+fn run_compare(first_text: Str, second_text: Str) -> u8 {
+  claim if succeeds {
+    result
+      == if meaning.are_same(parser.parse(first_text), parser.parse(second_text)) { 0 } else { 1 }
+  }
+
+  (_, first) = read_formula(first_text)
+  (_, second) = read_formula(second_text)
+  comparison = compare.compare(first, second)
+  print(comparison.report(first, second))
+  if comparison.is_same() { 0 } else { different_code }
+}
+
+// Returns the exit code.
 fn run(command: Command) -> u8 {
   match command {
     :expand(text) => {
       (formula, expanded) = read_formula(text)
       print(explain.report(formula, expanded))
     }
-    :compare(first_text, second_text) => {
-      (_, first) = read_formula(first_text)
-      (_, second) = read_formula(second_text)
-      comparison = compare.compare(first, second)
-      print(comparison.report(first, second))
-      if not comparison.is_same() { return different_code }
-    }
+    :compare(first_text, second_text) => return run_compare(first_text, second_text)
     :compact(text) => {
       (formula, expanded) = read_formula(text)
       print("{compact.compact(formula, expanded)}\n")

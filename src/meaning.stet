@@ -7,6 +7,11 @@ pub spec fn formula_has(formula: Formula, term: Term) -> Bool {
   steps_leave(formula.steps, term, term.variables.size == 0)
 }
 
+pub spec fn are_same(first: Formula, second: Formula) -> Bool {
+  first.response == second.response
+    and every term: Term { formula_has(first, term) == formula_has(second, term) }
+}
+
 // The last step that mentions a term decides whether it's there.
 pub spec fn steps_leave(steps: [Step], term: Term, was_present: Bool) -> Bool {
   last = steps.last() else return was_present
