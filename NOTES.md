@@ -26,8 +26,10 @@
 - A formula is refused if its response is left in one of its terms.
 - A formula with no response is a different model from one that has a response.
 - Parentheses nest at most 500 deep, so that a formula can't overflow the stack.
-- A compact formula's length is counted in characters, without spaces or a `~` that was left out.
+- A compact formula's length is counted in characters, without spaces or a `~` that was left out,
+  and with names in their composed form.
 - Names and cells are compared in Unicode's composed form, and a table's are trimmed of spaces.
+  A name can't have a backtick in it, or U+1FEF, whose composed form is one.
 - A table is UTF-8 with commas. Blank lines are skipped, even in a table of one column. Only the
   cells of the model's variables are checked.
 - An empty cell is missing. So are `NA`, `N/A`, `#N/A`, `NaN`, `nan`, `NULL` and `.`, unless the

@@ -1,3 +1,4 @@
+import unicode
 import ./samples
 
 fn compacted(text: Str) -> Text {
@@ -56,4 +57,15 @@ test "the search ignores the order that terms were written in" (picks: List<u8>)
   forward = model.expand(parser.parse(samples.written_out(masks)))
   backward = model.expand(parser.parse(samples.written_out(masks.reversed())))
   expect propose(forward) == propose(backward)
+}
+
+test "a name that changes when it's composed is written back, and no longer than its composed form" {
+  for code in 0..0x30000 {
+    c = Char.of(u32(code)) else continue
+    if unicode.nfc("{c}") == "{c}" { continue }
+    for text in ["~{c}", "~a{c}", "~`a{c}`"] {
+      _ = parser.parse(text) catch _ { continue }
+      expect compacted(text).replace(" ", "").char_count() <= unicode.nfc(text).char_count()
+    }
+  }
 }

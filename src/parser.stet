@@ -133,7 +133,14 @@ fn parse_name(edit input: Scanner) -> Text? {
     name = input.eat_chars_while(c => c != '`' and not c.is_unsafe_to_print())
     if not input.eat("`") { fail input.error_at(start, "this ` is never closed") }
     if name.is_empty() { fail input.error_at(start, "a name can't be empty") }
-    return unicode.nfc(name)
+
+    // U+1FEF, a Greek accent, composes to a backtick.
+    composed = unicode.nfc(name)
+    if composed.contains("`") {
+      fail input.error_at(start, "a name can't have a ` in it, or the accent that looks like one")
+    }
+
+    return composed
   }
 
   if not syntax.starts_name(try input.peek()) { return none }

@@ -63,3 +63,8 @@ test "any text is either refused, or written back as text that reads the same" (
   written = tidied(picks.map(pick => pieces[pick % pieces.size]).join("")) catch _ { return }
   expect tidied(written) == written
 }
+
+test "a name that composes to a backtick is refused, since it couldn't be written back" {
+  expect mistake("y ~ `a\u{1fef}b`")
+    == "5: a name can't have a ` in it, or the accent that looks like one"
+}
