@@ -43,6 +43,7 @@ fn expect_faithful(sample: samples.Sample) {
 
 test "any formula stays the same model, and gets no longer" (seed: u64) {
   expect_faithful(samples.formula(seed))
+  expect_faithful(samples.chained(seed))
 }
 
 test "so does every model of three variables" {

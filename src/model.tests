@@ -32,7 +32,7 @@ test "the response can't be left among the terms" {
 }
 
 test "expansion matches a model that uses bit masks" (seed: u64) {
-  sample = samples.formula(seed)
+  sample = if each(false, true) { samples.chained(seed) } else { samples.formula(seed) }
   model = expand(parser.parse(sample.text))
   expect Set.of(model.terms.map(term => term.variables))
     == Set.of(sample.masks.map(mask => samples.names_in(mask)))
@@ -40,4 +40,18 @@ test "expansion matches a model that uses bit masks" (seed: u64) {
   // Both ways of writing it out read back as the same model.
   expect expand(parser.parse(model.text())) == model
   expect expand(parser.parse(parser.parse(sample.text).text())) == model
+}
+
+test "each term is printed once, from the simplest and then by name" (seed: u64) {
+  sample = samples.chained(seed)
+  var written = sample.masks.filter(mask => mask != 0).map(mask => samples.names_in(mask).join(":"))
+  written.sort_by(text => (text.size, text[..]))
+  written.insert(0, if sample.masks.has(0) { "1" } else { "0" })
+  expect expanded(sample.text) == "y ~ {written.join(" + ")}"
+}
+
+test "left to right holds inside parentheses" {
+  expect expanded("0 + (a - a + a)") == "~ 0 + a"
+  expect expanded("0 + (-a + a*b - b):c") == "~ 0 + a:c + a:b:c"
+  expect expanded("a + b - (a + b - a)") == "~ 1 + a"
 }

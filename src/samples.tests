@@ -57,6 +57,53 @@ fn operand(edit rng: random.Rng, depth: Int) -> Sample {
   }
 }
 
+// Unlike `formula`, this has long chains of operators, with only the parentheses around sums.
+pub fn chained(seed: u64) -> Sample {
+  var rng = random.new(seed)
+  sum = chained_sum(edit rng, Set.of([0]), 2)
+  Sample { text: "y ~{sum.text}", masks: sum.masks }
+}
+
+fn chained_sum(edit rng: random.Rng, take masks: Set<Int>, depth: Int) -> Sample {
+  var text = ""
+  for _ in 0..=rng.below(4) {
+    part = chain(edit rng, "*", depth)
+    is_removal = rng.below(3) == 0
+    text.add(if is_removal { " - {part.text}" } else { " + {part.text}" })
+    masks = if is_removal { masks.difference(part.masks) } else { masks.union(part.masks) }
+  }
+
+  Sample { text, masks }
+}
+
+// A chain of stars has chains of colons between them.
+fn chain(edit rng: random.Rng, symbol: Str, depth: Int) -> Sample {
+  var texts = List<Text>(), masks = Set<Int>()
+  for at in 0..max(rng.below(4), 1) {
+    part = if symbol == "*" { chain(edit rng, ":", depth) } else { powered(edit rng, depth) }
+    texts.push(part.text)
+    alone = if symbol == "*" or at == 0 { masks.union(part.masks) } else { Set<Int>() }
+    masks = pairs(masks, part.masks).union(alone)
+  }
+
+  Sample { text: texts.join(symbol), masks }
+}
+
+fn powered(edit rng: random.Rng, depth: Int) -> Sample {
+  var base = operand(edit rng, 0)
+  if depth > 0 and rng.below(4) == 0 {
+    sum = chained_sum(edit rng, Set<Int>(), depth - 1)
+    base = Sample { text: "({sum.text})", masks: sum.masks }
+  }
+
+  if rng.below(3) > 0 { return base }
+
+  exponent = 1 + rng.below(3)
+  var masks = copy base.masks
+  for _ in 1..exponent { masks = pairs(masks, base.masks).union(masks) }
+  Sample { text: "{base.text}^{exponent}", masks }
+}
+
 fn pairs(xs: Set<Int>, ys: Set<Int>) -> Set<Int> {
   Set.of(xs.keys().flat_map(x => ys.map(y => x | y)))
 }
