@@ -1,4 +1,5 @@
 // These tests run the real main on a simulated machine.
+import csv
 import server/scenarios { CommandResult, run_command, start_command, write_file }
 
 const survey = """
@@ -121,6 +122,62 @@ test "columns takes categories, baselines and standard input" with scenarios {
       stdout: "\"town[Goma, east]\"\n1\n",
       stderr: "formula: warning: town has only one level, so its effect can't be estimated\n",
     }
+  })
+}
+
+test "the smallest of some long codes is the baseline" with scenarios {
+  with_tool(() => {
+    expect run_command(
+      "columns id - --category id",
+      input: "id\n10000000000000001\n9999999999999999\n",
+    ) == printed("(Intercept),id[10000000000000001]\n1,1\n1,0")
+  })
+}
+
+// In the order that they should be sorted in.
+table Town   | cell: Str           | heading: Str {
+  nine       | "9"                 | "town[9]"
+  long_code  | " 9999999999999999" | "town[9999999999999999]"
+  next_code  | "10000000000000001" | "town[10000000000000001]"
+  comma      | `"Goma, ""east"""`  | `town[Goma, "east"]`
+  namibia    | "NA"                | "town[NA]"
+  line_break | "\"a\nb]\""         | "town[a\nb]]]"
+}
+
+data Household { town: Town, aid: i128, is_after_blank_line: Bool }
+type Households = List<Household> where 1 <= it.size <= 12
+
+test "an awkward table's rows all come out, under the right headings" (
+  households: Households,
+  has_aid: Bool,
+  chooses_baseline: Bool,
+) with scenarios {
+  var input = "aid,unused,town\n"
+  for household in households {
+    if household.is_after_blank_line { input.add("\n") }
+    input.add("{household.aid},,{household.town.cell}\r\n")
+  }
+
+  var towns = Town.all.filter(town => households.any(household => household.town == town))
+  var option = "--category town"
+  if chooses_baseline and towns.find(:namibia) is some(at) {
+    towns.insert(0, towns.remove(at))
+    option = "--baseline town=NA"
+  }
+
+  if has_aid { towns.remove(0) }
+  var expected: List<List<Text>> = [towns.map(town => "aid:{town.heading}")]
+  if has_aid { expected[0].insert(0, "aid") }
+  for household in households {
+    var row = towns.map(town => if town == household.town { "{household.aid}" } else { "0" })
+    if has_aid { row.insert(0, "{household.aid}") }
+    expected.push(row)
+  }
+
+  with_tool(() => {
+    run = run_command("columns 0+town:aid{if has_aid { "+aid" } else { "" }} - {option}", input)
+    expect run.exit_code == 0
+    expect csv.rows(run.stdout, ',') == expected
   })
 }
 
