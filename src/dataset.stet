@@ -105,18 +105,13 @@ pub fn read(text: Str, names: [Text], choices: Choices) -> Dataset {
 
   var reader = csv.named_reader(text, ',')
   proof csv.table_splits_at_first_record(reader.names, csv.without_bom(text, true), ',')
-  spec header = reader.names
-  spec body = csv.table_of(reader.remaining(), ',')
   reader.rename_columns(name => cleaned(name))
   if reader.names.is_empty() { fail Problem.no_rows }
-  prove reader.names.size == header.size
-  prove every at in 0..header.size {
-    cleaned(header[at]) returns _ and cleaned(header[at]) == reader.names[at]
-  }
 
-  prove body == csv.table_of(reader.remaining(), ',')
-  prove rows_of(text).size > 0 and rows_of(text)[1..] == body
-  prove every at in 0..header.size { has_cell(rows_of(text)[0], at, reader.names[at]) }
+  // The reader has the cleaned header, and has yet to read the other rows.
+  prove rows_of(text).size > 0
+    and rows_of(text)[1..] == csv.table_of(reader.remaining(), ',')
+    and every at in 0..reader.names.size { has_cell(rows_of(text)[0], at, reader.names[at]) }
 
   var categories = Set.of(choices.categories.map(name => cleaned(name)))
   var baselines = Map<Text, Text>()
@@ -135,18 +130,18 @@ pub fn read(text: Str, names: [Text], choices: Choices) -> Dataset {
 
   var variables = Map<Text, Variable>()
   for at, name in names {
-    invariant every _, variable in variables { variable.row_count() == row_count }
     invariant every done in names[..at] {
       variables.get(done) is some(variable) and variable.is_column(done, rows_of(text))
     }
 
     variable = variable_of(name, columns[at], categories.has(name), baselines.get(name))
+
+    // Each value comes from its own row's cell.
     prove every row in 0..row_count {
       has_cell(rows_of(text)[row + 1], positions[at], columns[at][row].text)
         and variable.holds(row, columns[at][row].text)
     }
 
-    prove variable.is_column(name, rows_of(text))
     variables[name] = variable
   }
 
@@ -164,25 +159,16 @@ fn read_columns(edit reader: csv.Reader, positions: [Int]) -> (Size, List<List<C
   spec rows = csv.table_of(reader.remaining(), ',')
   var columns = List.filled(positions.size, List<Cell>()), row_count = 0
   while reader.next() {
-    invariant reader.separator_byte() == ',' and not reader.is_exact()
+    // The columns have the rows that have been read, and the reader has the rest.
     invariant 0 <= row_count <= rows.size
       and rows[row_count..] == csv.table_of(reader.remaining(), ',')
-    invariant are_columns(columns, positions, rows[..row_count])
+      and are_columns(columns, positions, rows[..row_count])
 
-    prove row_count < rows.size
-    prove every at in 0..reader.row.size { reader.row[at].bytes == rows[row_count][at] }
-    spec before = columns
     for at, position in positions {
-      invariant columns.size == positions.size
       invariant every k in 0..at { are_cells(columns[k], positions[k], rows[..row_count + 1]) }
-      invariant every k in at..positions.size {
-        are_cells(columns[k], positions[k], rows[..row_count])
-      }
 
       text = cleaned(reader.row[position])
-      prove has_cell(rows[row_count], position, text)
       columns[at].push(Cell { line: reader.line, text })
-      prove are_cells(columns[at], position, rows[..row_count + 1])
     }
 
     row_count += 1
@@ -284,25 +270,18 @@ fn category_of(name: Str, cells: [Cell], baseline: Text?) -> Category {
   claim fails == (baseline is some(level) and every cell in cells { cell.text != level })
 
   var levels = level_order.sorted(Set.of(cells.map(cell => cell.text)).keys())
-  prove levels.all_distinct(level => level)
-  prove every level: Text {
+
+  // The levels are the cells' texts, each just once.
+  prove levels.all_distinct(level => level) and every level: Text {
     levels.has(level) == any cell in cells { cell.text == level }
   }
 
-  spec in_order = levels
   if baseline is some(level) {
     at = levels.find(level) else fail Problem.no_level(name, level)
     _ = levels.remove(at)
     levels.insert(0, level)
   }
 
-  prove levels.all_distinct(level => level)
-  prove every level in levels {
-    any cell in cells { cell.text == level }
-  }
-
-  prove every level in in_order { levels.has(level) }
-  prove if level_order.can_be_compared(levels) { level_order.is_in_order(in_order) }
   positions = Set.of(levels)
   prove positions.keys() == levels
   row_levels = cells.map(cell => positions.position(cell.text) else panic("each cell is a level"))

@@ -118,7 +118,6 @@ pub fn factors_of(name: Text, variable: Variable, term: Term, terms: Set<Term>) 
     same_variables_same_term(simpler, term.without(name))
   }
 
-  prove is_covered(name, term, terms) == terms.has(term.without(name))
   first = if terms.has(term.without(name)) { 1 } else { 0 }
   List.filled_by(category.levels.size - first, at => Factor.indicator(first + at))
 }
@@ -132,7 +131,7 @@ fn columns_of(term: Term, terms: Set<Term>, sheet: Dataset) -> List<Column> {
 
   var columns: List<Column> = [Column { factors: [] }]
   for at, name in term.variables {
-    invariant columns.all_distinct(each => each)
+    // So far, the columns are the wanted choices for the variables before this one.
     invariant every column: Column {
       columns.has(column) == are_wanted(column.factors, at, term, terms, sheet)
     }
@@ -161,25 +160,13 @@ fn extended(columns: [Column], factors: [Factor]) -> List<Column> {
 
   var all = List<Column>()
   for i, column in columns {
-    invariant all.all_distinct(each => each)
-    invariant every longer: Column { all.has(longer) == extends(longer, columns[..i], factors) }
-
     for j, factor in factors {
-      invariant all.all_distinct(each => each)
       invariant every longer: Column {
         all.has(longer)
           == (extends(longer, columns[..i], factors) or extends(longer, [column], factors[..j]))
       }
 
-      next = Column { factors: column.factors + [factor] }
-      prove next.factors[..next.factors.size - 1] == column.factors
-      prove not all.has(next)
-      prove every longer: Column {
-        extends(longer, [column], factors[..j + 1])
-          == (extends(longer, [column], factors[..j]) or longer == next)
-      }
-
-      all.push(next)
+      all.push(Column { factors: column.factors + [factor] })
     }
   }
 
@@ -202,11 +189,7 @@ pub fn heading_row(blocks: [Block], sheet: Dataset) -> List<Text> {
   claim are_headings(result, all_columns(blocks), sheet)
 
   var row = List<Text>()
-  for at, block in blocks {
-    invariant are_headings(row, all_columns(blocks[..at]), sheet)
-
-    row.append(block.headings(sheet))
-  }
+  for block in blocks { row.append(block.headings(sheet)) }
 
   row
 }

@@ -40,9 +40,7 @@ pub fn sorted(texts: [Text]) -> List<Text> {
   var levels = texts.map(text => Level.of(text))
   spec unsorted = levels
   sort(edit levels)
-  proof permutation_map(levels, unsorted, level => level.text)
   prove unsorted.map(level => level.text) == texts
-  prove every level in levels { unsorted.has(level) }
   prove every level in levels { level == Level.of(level.text) }
   levels.map(level => level.text)
 }

@@ -87,14 +87,7 @@ pub fn terms_of(expression: Expression) -> Set<Term> {
 fn terms_of_sum(steps: [Step]) -> Set<Term> {
   claim every term: Term { result.has(term) == meaning.steps_leave(steps, term, false) }
 
-  changes = steps.map(step => change_of(step))
-  prove every term: Term {
-    algebra.ends_up_present(term, changes) == meaning.steps_leave(steps, term, false)
-  } by {
-    same_ending(changes, steps, term)
-  }
-
-  algebra.apply_in_order(changes)
+  algebra.apply_in_order(steps.map(step => change_of(step)))
 }
 
 fn terms_of_cross(operands: [Expression]) -> Set<Term> {
@@ -102,8 +95,6 @@ fn terms_of_cross(operands: [Expression]) -> Set<Term> {
 
   var terms = terms_of(operands[0])
   for at in 1..operands.size {
-    invariant every term: Term { terms.has(term) == meaning.cross_has(operands[..at], term) }
-
     next = terms_of(operands[at])
     spec before = terms
     terms = algebra.cross(terms, next)

@@ -91,10 +91,7 @@ const most_zeros = 20
 pub fn Number.text(self) -> Text {
   claim numeral.spells(result, @value())
 
-  if @digits.is_zero() {
-    proof zero_is_spelled(@value())
-    return "0"
-  }
+  if @digits.is_zero() { return "0" }
 
   all_digits = @digits.magnitude.decimal()
   digits = all_digits.trim_chars("0")
@@ -102,11 +99,9 @@ pub fn Number.text(self) -> Text {
   sign = if @digits.negative { "-" } else { "" }
   proof trimming_keeps_value(@digits.magnitude.value(), digits)
   spec core = Value { digits: signed(sign, value_of_digits(digits, 10)), place: exponent.value() }
-  prove @value() == padded(core, all_digits.size - digits.size)
   if exponent.to_int() is some(shift) and -digits.size - most_zeros <= shift <= most_zeros {
     unsigned = with_point(digits, digits.size + shift)
     proof reads_without_exponent(sign, unsigned)
-    prove numeral.value_of(sign + unsigned) == padded(core, max(shift, 0))
     proof padding_keeps_value(core, max(shift, 0), all_digits.size - digits.size)
     return sign + unsigned
   }
@@ -114,7 +109,6 @@ pub fn Number.text(self) -> Text {
   unsigned = with_point(digits, 1)
   written_exponent = exponent.add_int(digits.size - 1)
   proof reads_with_exponent(sign, unsigned, written_exponent.value())
-  proof padding_keeps_value(core, 0, all_digits.size - digits.size)
   "{sign}{unsigned}e{written_exponent.decimal()}"
 }
 
@@ -129,20 +123,15 @@ fn with_point(digits: Str, whole_digits: Int) -> Text {
 
   if whole_digits <= 0 {
     zeros = "0".repeat(-whole_digits)
-    proof reads_with_point("0", zeros + digits)
     proof leading_zeros("0" + zeros, digits)
-    prove "0" + (zeros + digits) == ("0" + zeros) + digits
     return "0.{zeros}{digits}"
   }
 
   if whole_digits >= digits.size {
     zeros = "0".repeat(whole_digits - digits.size)
     proof trailing_zeros(digits, zeros)
-    proof reads_without_point(digits + zeros)
     return digits + zeros
   }
 
-  proof reads_with_point(digits[..whole_digits], digits[whole_digits..])
-  prove digits[..whole_digits] + digits[whole_digits..] == digits
   "{digits[..whole_digits]}.{digits[whole_digits..]}"
 }

@@ -73,8 +73,4 @@ pub proof fn same_variables_same_term(a: Term, b: Term) {
   claim a == b
 }
 
-pub proof fn order_is_ignored(a: Term, b: Term) {
-  claim a.combined(b) == b.combined(a)
-
-  same_variables_same_term(a.combined(b), b.combined(a))
-}
+pub proof fn order_is_ignored(a: Term, b: Term) { claim a.combined(b) == b.combined(a) }

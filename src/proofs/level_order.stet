@@ -5,14 +5,10 @@ proof fn precedes_is_an_order(a: Level, b: Level, c: Level) {
   claim if precedes(a, c) { precedes(a, b) or precedes(b, c) }
 
   if a.value is some(x) and b.value is some(y) {
-    number.less_is_an_order(x.value(), y.value(), y.value())
     if c.value is some(z) {
       number.less_is_an_order(x.value(), y.value(), z.value())
       number.less_is_an_order(y.value(), z.value(), x.value())
       number.less_is_an_order(z.value(), x.value(), y.value())
-      number.less_is_an_order(x.value(), z.value(), y.value())
-      number.less_is_an_order(y.value(), x.value(), z.value())
-      number.less_is_an_order(z.value(), y.value(), x.value())
     }
   }
 }

@@ -13,10 +13,7 @@ proof fn implied_step_comes_first(steps: [Step], term: Term) {
   claim meaning.steps_leave([implied_step] + steps, term, false)
     == meaning.steps_leave(steps, term, term.variables.size == 0)
 
-  if steps.size > 0 {
-    implied_step_comes_first(steps[..steps.size - 1], term)
-    prove ([implied_step] + steps)[..steps.size] == [implied_step] + steps[..steps.size - 1]
-  }
+  if steps.size > 0 { implied_step_comes_first(steps[..steps.size - 1], term) }
 }
 
 proof fn same_power(terms: Set<Term>, base: Expression, exponent: Int) {

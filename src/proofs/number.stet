@@ -15,8 +15,6 @@ proof fn compares_in_any_unit(a: Value, b: Value, unit: Int) {
   least = min(a.place, b.place)
   big.exponents_add(10, a.place - least, least - unit)
   big.exponents_add(10, b.place - least, least - unit)
-  prove a.in_units(unit) == a.in_units(least) * big.power(10, least - unit)
-  prove b.in_units(unit) == b.in_units(least) * big.power(10, least - unit)
 }
 
 // This is what a sort needs of an order.
@@ -27,7 +25,6 @@ pub proof fn less_is_an_order(a: Value, b: Value, c: Value) {
   unit = min(a.place, min(b.place, c.place))
   compares_in_any_unit(a, b, unit)
   compares_in_any_unit(b, c, unit)
-  compares_in_any_unit(a, c, unit)
 }
 
 // The same number, with more zeros among its digits.
@@ -39,7 +36,6 @@ proof fn padding_keeps_value(value: Value, a: Int, b: Int) {
   require a >= 0, b >= 0
   claim padded(value, a).equals(padded(value, b))
 
-  big.exponents_add(10, a, max(a, b) - a)
   big.exponents_add(10, b, max(a, b) - b)
 }
 
@@ -54,7 +50,6 @@ proof fn leading_zeros(zeros: [u8], digits: [u8]) {
 
   if digits.size > 0 {
     leading_zeros(zeros, digits[..digits.size - 1])
-    prove (zeros + digits)[..zeros.size + digits.size - 1] == zeros + digits[..digits.size - 1]
   } else if zeros.size > 0 {
     leading_zeros(zeros[..zeros.size - 1], digits)
   }
@@ -65,10 +60,7 @@ proof fn trailing_zeros(digits: [u8], zeros: [u8]) {
   claim value_of_digits(digits + zeros, 10)
     == value_of_digits(digits, 10) * big.power(10, zeros.size)
 
-  if zeros.size > 0 {
-    trailing_zeros(digits, zeros[..zeros.size - 1])
-    prove (digits + zeros)[..digits.size + zeros.size - 1] == digits + zeros[..zeros.size - 1]
-  }
+  if zeros.size > 0 { trailing_zeros(digits, zeros[..zeros.size - 1]) }
 }
 
 proof fn trimming_keeps_value(whole: Int, digits: [u8]) {
@@ -78,32 +70,8 @@ proof fn trimming_keeps_value(whole: Int, digits: [u8]) {
 
   all = decimal(whole)
   decimal_back(whole)
-  prove all[0] != '0'
   prove digits == all[..digits.size]
-  prove are_zeros(all[digits.size..])
-  prove all == digits + all[digits.size..]
   trailing_zeros(digits, all[digits.size..])
-}
-
-proof fn reads_without_point(whole: [u8]) {
-  require whole.size > 0, numeral.are_digits(whole)
-  claim numeral.mantissa_value(whole) == Value { digits: value_of_digits(whole, 10), place: 0 }
-}
-
-proof fn reads_with_point(whole: [u8], fraction: [u8]) {
-  require whole.size > 0, numeral.are_digits(whole), numeral.are_digits(fraction)
-  claim numeral.mantissa_value(whole + "." + fraction)
-    == Value { digits: value_of_digits(whole + fraction, 10), place: -fraction.size }
-
-  cuts_at(whole, '.', fraction)
-}
-
-proof fn cuts_at(before: [u8], mark: u8, after: [u8]) {
-  require not before.has(mark)
-  claim (before + [mark] + after).cut(mark) == (before, some(after))
-
-  prove (before + [mark] + after)[before.size] == mark
-  prove (before + [mark] + after).find(mark) == before.size
 }
 
 spec fn is_unsigned(text: [u8]) -> Bool {
@@ -120,16 +88,6 @@ proof fn reads_with_sign(sign: [u8], unsigned: [u8]) {
     numeral.mantissa_value(sign + unsigned)
       == Value { digits: signed(sign, value.digits), place: value.place }
   }
-
-  (whole, after_point) = unsigned.cut('.')
-  if after_point is some(fraction) {
-    cuts_at(sign + whole, '.', fraction)
-    prove sign + unsigned == sign + whole + ['.'] + fraction
-    prove (sign + whole + fraction)[sign.size..] == whole + fraction
-  } else {
-    prove (sign + unsigned).find('.') is none
-    prove (sign + whole)[sign.size..] == whole
-  }
 }
 
 proof fn reads_without_exponent(sign: [u8], unsigned: [u8]) {
@@ -140,8 +98,6 @@ proof fn reads_without_exponent(sign: [u8], unsigned: [u8]) {
   }
 
   reads_with_sign(sign, unsigned)
-  prove (sign + unsigned).lower_ascii() == sign + unsigned
-  prove (sign + unsigned).find('e') is none
 }
 
 proof fn reads_with_exponent(sign: [u8], unsigned: [u8], exponent: Int) {
@@ -152,17 +108,10 @@ proof fn reads_with_exponent(sign: [u8], unsigned: [u8], exponent: Int) {
   }
 
   text = sign + unsigned + "e" + signed_decimal(exponent)
-  reads_with_sign(sign, unsigned)
-  decimal_back(exponent.abs())
-  prove parsed_int(signed_decimal(exponent)) == exponent
   prove text.lower_ascii() == text
-  cuts_at(sign + unsigned, 'e', signed_decimal(exponent))
 }
 
 pub proof fn zero_is_spelled(value: Value) {
   require value.digits == 0
   claim numeral.spells("0", value)
-
-  reads_without_point("0")
-  reads_without_exponent("", "0")
 }
