@@ -42,6 +42,19 @@ test "missing and mistyped values are refused" {
   expect described("x\n10\n1O\n").starts_with("x is a number on line 2, but \"1O\" on line 3")
 }
 
+// The claims share the code's list of these.
+test "each mark for a missing value is refused, except in a declared category" {
+  mark = each("NA", "N/A", "#N/A", "NaN", "nan", "NULL", ".")
+  expect described("x\n{mark}\n").starts_with("line 2: x is \"{mark}\", which means missing")
+  expect described("x\n{mark}\n", Choices { categories: ["x"] }) == "{mark} [0]"
+  expect described("x\n{mark}\n", Choices { baselines: [("x", mark)] }) == "{mark} [0]"
+}
+
+test "a choice about a column that the model doesn't use has no effect" {
+  choices = each(Choices { categories: ["w"] }, Choices { baselines: [("w", "absent")] })
+  expect described("w,x\n,2\n1,3\n", choices) == "2 3"
+}
+
 test "a table without the data is refused" {
   expect described(each("", "x\n")) == "the table has no rows of data"
   expect described("X\n1\n") == "the table has no column called x"
