@@ -21,7 +21,8 @@
 
 ## Other rules
 - Terms are listed from the simplest, then by name, and a term's variables by name. Names and levels
-  are case-sensitive, and sort by character code. Levels that are numbers come first, in numeric order.
+  are case-sensitive, and sort by character code. Levels that are numbers come first, in exact
+  numeric order. Equal ones, such as `02` and `2`, are separate levels, and go by character code.
 - A removal inside parentheses affects only what's inside them. Removing an absent term is no error.
 - A formula is refused if its response is left in one of its terms.
 - A formula with no response is a different model from one that has a response.
@@ -34,8 +35,8 @@
   cells of the model's variables are checked.
 - An empty cell is missing. So are `NA`, `N/A`, `#N/A`, `NaN`, `nan`, `NULL` and `.`, unless the
   column is named by `--category` or `--baseline`, where they are levels.
-- A number has a point and no grouping, so `1,200` and `12%` are words. Products are exact decimals,
-  written with an exponent only if they'd need more than 20 zeros.
+- A number has a point and no grouping, so `1,200`, `12%` and `inf` are words. Products are exact
+  decimals, written with an exponent only if they'd need more than 20 zeros.
 - `--baseline` makes its column a category. Naming a column that the table lacks is refused, but
   naming one that the model doesn't use has no effect.
 - A `]` in a level is doubled in a heading. A table with no rows, or a model with no columns, is refused.

@@ -86,18 +86,45 @@ about 5 seconds and 1 GB to expand, and several times as long to compact.
 
 ## How far you can trust it
 
-Proved, for every input:
+The proofs cover every input, in the runs that finish. They don't rule out a crash, or running out
+of memory.
+
+**Proved of formulas,** from the point where they've been parsed:
 - Terms with the same variables are equal, and a model's list of terms has each just once.
-- A term is in the model exactly when the last addition or removal that mentions it is an addition.
-- `:` gives every combination of its two sides and nothing else, and `*` gives those and both sides.
-- Two expanded models count as the same exactly when their responses and their terms are.
-- In each term, a category's baseline is left out of its indicators exactly when that term without
-  the category is in the model, and no other level is left out. Multiplying the indicators out into
-  columns is only tested.
+- A term is in the model exactly when the last addition or removal that mentions it is an addition,
+  with the intercept there at the start. The same holds inside parentheses, which start empty.
+- `:`, `*` and `^` give the terms that the table above says and no others, however they're nested.
+- A parsed formula fails to expand only if its response is left in a term.
+- If `compare` gives a verdict, its exit code is 0 when the responses and the terms are the same,
+  and 1 when they aren't.
 
-Checked on every run: a compact formula is read back and expanded before it's printed, and has to be
-the same model. It's also measured against the tidied original, which is printed if it's shorter.
+**Proved of columns,** when `columns` succeeds without `--explain`:
+- It prints a row of headings, then one row for each of the table's, in order, and nothing else.
+- Each term has one column for each way to choose a level of each of its categories, and no others.
+  A baseline is left out exactly when the same term without that category is in the model.
+- Each cell spells the exact product of its column's numbers and indicators, as the same row of the
+  table gives them, and is in the same position as that column's heading. Nothing is rounded.
+- A table's cells are compared after they've been trimmed and composed, and that's only tested.
 
-Only tested: reading formulas and tables, `^`, applying the operators to a whole nested formula, the
-numbers in the cells, the warnings, and all that's printed. Random formulas and columns are compared
-with separate plain models, and a rank test shows that omitting baselines loses nothing a fit needs.
+**Proved of each column of a table,** given the options that apply to it:
+- A missing value is refused. Unless the column is named as a category, it's numeric exactly when
+  all of its cells are numbers, and a mix of numbers and words is refused.
+- It's refused only for those reasons, or for lacking the chosen baseline.
+- A category's levels are its cells' texts, each once, and a chosen baseline is the first. The rest
+  are numbers in exact numeric order, and then words, given enough memory to compare any two.
+
+**Checked on every run:** a compact formula is read back and expanded before it's printed, and has
+to be the same model. It's also measured against the tidied original, which is printed if it's
+shorter.
+
+**Only tested:**
+- Parsing a formula, including precedence and the meaning of `0`, and writing one back.
+- That the check of a compact formula passes, and that tidying doesn't lengthen the original.
+- Reading the command line, which column each option applies to, and which marks mean "missing".
+- That a well-formed table is accepted as a whole.
+- The wording of headings, and the order of terms and of columns.
+- All that `expand`, `compare` and `--explain` print, and the warnings and error messages.
+
+Random formulas and tables are compared with separate plain models, and a rank test shows that
+omitting baselines loses nothing a fit needs. The claims take what a formula means from
+src/meaning.stet, what a number means from src/numeral.stet, and what CSV means from its library.
