@@ -104,7 +104,6 @@ of memory.
   A baseline is left out exactly when the same term without that category is in the model.
 - Each cell spells the exact product of its column's numbers and indicators, as the same row of the
   table gives them, and is in the same position as that column's heading. Nothing is rounded.
-- A table's cells are compared after they've been trimmed and composed, and that's only tested.
 
 **Proved of each column of a table,** given the options that apply to it:
 - A missing value is refused. Unless the column is named as a category, it's numeric exactly when
@@ -122,6 +121,7 @@ shorter.
 - That the check of a compact formula passes, and that tidying doesn't lengthen the original.
 - Reading the command line, which column each option applies to, and which marks mean "missing".
 - That a well-formed table is accepted as a whole.
+- Trimming and composing a table's cells. The proofs take each cell as it is after that.
 - The wording of headings, and the order of terms and of columns.
 - All that `expand`, `compare` and `--explain` print, and the warnings and error messages.
 
