@@ -87,7 +87,16 @@ pub fn terms_of(expression: Expression) -> Set<Term> {
 fn terms_of_sum(steps: [Step]) -> Set<Term> {
   claim every term: Term { result.has(term) == meaning.steps_leave(steps, term, false) }
 
-  algebra.apply_in_order(steps.map(step => change_of(step)))
+  changes = steps.map(step => change_of(step))
+
+  // The changes decide each term as the written steps do.
+  prove every term: Term {
+    algebra.ends_up_present(term, changes) == meaning.steps_leave(steps, term, false)
+  } by {
+    same_ending(changes, steps, term)
+  }
+
+  algebra.apply_in_order(changes)
 }
 
 fn terms_of_cross(operands: [Expression]) -> Set<Term> {
