@@ -42,6 +42,11 @@ test "missing and mistyped values are refused" {
   expect described("x\n10\n1O\n").starts_with("x is a number on line 2, but \"1O\" on line 3")
 }
 
+test "a blank line in a table of one column is a missing value" {
+  expect described("x\n1\n\n3\n") == "line 3: x has no value"
+  expect described("x\r\n1\r\n3\r\n\r\n") == "line 4: x has no value"
+}
+
 // The claims share the code's list of these.
 test "each mark for a missing value is refused, except in a declared category" {
   mark = each("NA", "N/A", "#N/A", "NaN", "nan", "NULL", ".")
