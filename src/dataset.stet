@@ -70,10 +70,29 @@ pub fn Problem.message(self) -> Text {
 // What other programs write for a missing value. As a level, NA could also be Namibia.
 const missing_marks: List<Text> = ["NA", "N/A", "#N/A", "NaN", "nan", "NULL", "."]
 
-// The header and then each row, as the csv library defines them.
-spec fn rows_of(text: [u8]) -> List<List<List<u8>>> {
-  csv.table_of(csv.without_bom(text, true), ',')
+// The header and then each row. The csv library says where a line ends, and what its cells are.
+spec fn rows_of(text: [u8]) -> List<List<List<u8>>> { header_and_rows(csv.without_bom(text, true)) }
+
+// The header is the first line that isn't blank.
+spec fn header_and_rows(text: [u8]) -> List<List<List<u8>>> {
+  decreases text.size
+
+  (cells, rest) = (csv.cells_of(text, ','), csv.after_records(text, ',', true, 1))
+  if rest.size >= text.size { return [] }
+  if is_blank(cells) { header_and_rows(rest) } else { [cells] + rows_below(cells.size, rest) }
 }
+
+// Every line is a row, unless it's blank and so too short for a header of this width.
+spec fn rows_below(width: Int, text: [u8]) -> List<List<List<u8>>> {
+  decreases text.size
+
+  (cells, rest) = (csv.cells_of(text, ','), csv.after_records(text, ',', true, 1))
+  if rest.size >= text.size { return [] }
+  if is_blank(cells) and width > 1 { return rows_below(width, rest) }
+  [cells] + rows_below(width, rest)
+}
+
+spec fn is_blank(cells: [List<u8>]) -> Bool { cells.size == 1 and cells[0].size == 0 }
 
 // Whether `text` is what's written in a row's cell, once that's trimmed and composed.
 spec fn has_cell(row: [List<u8>], position: Int, text: Text) -> Bool {
