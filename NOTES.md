@@ -31,8 +31,9 @@
   and with names in their composed form.
 - Names and cells are compared in Unicode's composed form, and a table's are trimmed of spaces.
   A name can't have a backtick in it, or U+1FEF, whose composed form is one.
-- A table is UTF-8 with commas. Blank lines are skipped, even in a table of one column. Only the
-  cells of the model's variables are checked.
+- A table is UTF-8 with commas. A line that's blank, or just `""`, is skipped, except below the
+  header of a table with one column, where it's an empty cell, even at the end.
+- Only the cells of the model's variables are checked.
 - An empty cell is missing. So are `NA`, `N/A`, `#N/A`, `NaN`, `nan`, `NULL` and `.`, unless the
   column is named by `--category` or `--baseline`, where they are levels.
 - A number has a point and no grouping, so `1,200`, `12%` and `inf` are words. Products are exact

@@ -122,15 +122,13 @@ pub spec fn Dataset.is_read_from(self, text: [u8], names: [Text]) -> Bool {
 pub fn read(text: Str, names: [Text], choices: Choices) -> Dataset {
   claim if succeeds { result.is_read_from(text, names) }
 
-  var reader = csv.named_reader(text, ',')
-  proof csv.table_splits_at_first_record(reader.names, csv.without_bom(text, true), ',')
-  reader.rename_columns(name => cleaned(name))
-  if reader.names.is_empty() { fail Problem.no_rows }
+  var reader = csv.reader_with_blank_lines(text.trim_prefix("\u{feff}"), ',')
+  header = read_header(edit reader)
 
-  // The reader has the cleaned header, and has yet to read the other rows.
+  // The header is the first row, and the reader has yet to read the others.
   prove rows_of(text).size > 0
-    and rows_of(text)[1..] == csv.table_of(reader.remaining(), ',')
-    and every at in 0..reader.names.size { has_cell(rows_of(text)[0], at, reader.names[at]) }
+    and rows_of(text)[1..] == rows_below(header.size, reader.remaining())
+    and every at in 0..header.size { has_cell(rows_of(text)[0], at, header[at]) }
 
   var categories = Set.of(choices.categories.map(name => cleaned(name)))
   var baselines = Map<Text, Text>()
@@ -140,11 +138,11 @@ pub fn read(text: Str, names: [Text], choices: Choices) -> Dataset {
     categories.add(cleaned(name))
   }
 
-  for name in categories { _ = position_of(name, reader.names) }
-  positions = names.map(name => position_of(name, reader.names))
+  for name in categories { _ = position_of(name, header) }
+  positions = names.map(name => position_of(name, header))
 
   prove every at in 0..names.size { has_cell(rows_of(text)[0], positions[at], names[at]) }
-  (row_count, columns) = read_columns(edit reader, positions)
+  (row_count, columns) = read_columns(edit reader, header.size, positions)
   if row_count == 0 { fail Problem.no_rows }
 
   var variables = Map<Text, Variable>()
@@ -167,21 +165,54 @@ pub fn read(text: Str, names: [Text], choices: Choices) -> Dataset {
   Dataset { row_count, variables }
 }
 
-// Returns the number of rows that were left to read, and their cells at each of the positions.
-fn read_columns(edit reader: csv.Reader, positions: [Int]) -> (Size, List<List<Cell>>) {
-  proved require reader.separator_byte() == ',' and not reader.is_exact()
-  claim if succeeds { result.0 == csv.table_of((old reader).remaining(), ',').size }
+fn read_header(edit reader: csv.Reader) -> List<Text> {
+  proved require reader.separator_byte() == ',' and reader.is_exact()
+  claim reader.separator_byte() == ',' and reader.is_exact()
   claim if succeeds {
-    are_columns(result.1, positions, csv.table_of((old reader).remaining(), ','))
+    rows = header_and_rows((old reader).remaining())
+    rows.size > 0
+      and rows[1..] == rows_below(result.size, reader.remaining())
+      and every at in 0..result.size { has_cell(rows[0], at, result[at]) }
   }
 
-  spec rows = csv.table_of(reader.remaining(), ',')
+  while reader.next() {
+    invariant header_and_rows(reader.remaining()) == header_and_rows((old reader).remaining())
+
+    if reader.row is [""] { continue }
+
+    header = reader.row.map(name => cleaned(name))
+    named = header.filter(name => name != "")
+    if Set.of(named).size < named.size {
+      fail csv.ParseError { line: reader.line, kind: :duplicate_column }
+    }
+
+    return header
+  }
+
+  fail Problem.no_rows
+}
+
+// Returns the number of rows that were left to read, and their cells at each of the positions.
+fn read_columns(edit reader: csv.Reader, width: Int, positions: [Int]) -> (Size, List<List<Cell>>) {
+  proved require reader.separator_byte() == ',' and reader.is_exact()
+  claim if succeeds { result.0 == rows_below(width, (old reader).remaining()).size }
+  claim if succeeds {
+    are_columns(result.1, positions, rows_below(width, (old reader).remaining()))
+  }
+
+  spec rows = rows_below(width, reader.remaining())
   var columns = List.filled(positions.size, List<Cell>()), row_count = 0
   while reader.next() {
     // The columns have the rows that have been read, and the reader has the rest.
     invariant 0 <= row_count <= rows.size
-      and rows[row_count..] == csv.table_of(reader.remaining(), ',')
+      and rows[row_count..] == rows_below(width, reader.remaining())
       and are_columns(columns, positions, rows[..row_count])
+
+    // With just one column, a blank line is how a spreadsheet writes an empty cell.
+    if reader.row is [""] and width > 1 { continue }
+    if reader.row.size != width {
+      fail csv.ParseError { line: reader.line, kind: :wrong_cell_count }
+    }
 
     for at, position in positions {
       invariant every k in 0..at { are_cells(columns[k], positions[k], rows[..row_count + 1]) }

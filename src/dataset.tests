@@ -14,6 +14,7 @@ test "a column of numbers is numeric, and a column of words is a category" {
 
 test "spaces, line endings and ways of typing an accent don't matter" {
   expect described("\u{feff}w, x \r\n1, 2\r\n\r\n3,4") == "2 4"
+  expect described("\u{feff}{each("", "\r\n\n")}\"x\"\n2\n") == "2"
   expect described("x\nPeru\u{301}\n Per\u{fa} \n") == "Per\u{fa} [0, 0]"
 }
 
@@ -65,7 +66,10 @@ test "a table without the data is refused" {
   expect described("X\n1\n") == "the table has no column called x"
   expect described("x\n1\n", Choices { categories: ["z"] }) == "the table has no column called z"
   expect described("x, x\n1,2\n") fails csv.ParseError { kind: :duplicate_column, .. }
-  expect described("w,x\n1\n") fails csv.ParseError { kind: :wrong_cell_count, line: 2 }
+  expect described("w,x\n{each("1", "1,2,3")}\n") fails csv.ParseError {
+    kind: :wrong_cell_count,
+    line: 2,
+  }
 }
 
 test "a damaged table never causes a panic" (position: u16, new_char: Char) {
