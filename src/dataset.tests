@@ -61,6 +61,10 @@ test "a choice about a column that the model doesn't use has no effect" {
   expect described("w,x\n,2\n1,3\n", choices) == "2 3"
 }
 
+test "a heading may be repeated among the columns that the model doesn't use" {
+  expect described("other,x,other\na,1,b\n") == "1"
+}
+
 test "a table without the data is refused" {
   expect described(each("", "x\n")) == "the table has no rows of data"
   expect described("X\n1\n") == "the table has no column called x"
