@@ -65,6 +65,20 @@ test "a heading may be repeated among the columns that the model doesn't use" {
   expect described("other,x,other\na,1,b\n") == "1"
 }
 
+const odd_cells: List<Text> = ["", " ", "w", " w", "X", "NA", "1", `""`, "\"a,\n\nb\""]
+
+test "nothing in the other columns changes how x is read" (others: List<([u8; 3], Bool)>) {
+  var lines: List<Text> = ["x", "1", "2"]
+  for (picks, is_before) in others {
+    for at, edit line in lines {
+      cell = odd_cells[picks[at] % odd_cells.size]
+      line = if is_before { "{cell},{line}" } else { "{line},{cell}" }
+    }
+  }
+
+  expect described(lines.join("\n")) == "1 2"
+}
+
 test "a table without the data is refused" {
   expect described(each("", "x\n")) == "the table has no rows of data"
   expect described("X\n1\n") == "the table has no column called x"
