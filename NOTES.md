@@ -33,7 +33,8 @@
   A name can't have a backtick in it, or U+1FEF, whose composed form is one.
 - A table is UTF-8 with commas. A line that's blank, or just `""`, is skipped, except below the
   header of a table with one column, where it's an empty cell, even at the end.
-- Only the cells of the model's variables are checked.
+- Only the cells of the model's variables are checked. A repeated heading is refused only if the
+  model or an option names it.
 - An empty cell is missing. So are `NA`, `N/A`, `#N/A`, `NaN`, `nan`, `NULL` and `.`, unless the
   column is named by `--category` or `--baseline`, where they are levels.
 - A number has a point and no grouping, so `1,200`, `12%` and `inf` are words. Products are exact

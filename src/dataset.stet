@@ -43,6 +43,7 @@ pub data Choices { categories: List<Text> = [], baselines: List<(Text, Text)> = 
 pub type Problem =
   | no_rows
   | no_column(name: Text)
+  | two_columns(name: Text)
   | two_baselines(name: Text)
   | no_level(name: Text, level: Text)
   | missing_value(name: Text, cell: Cell)
@@ -54,6 +55,7 @@ pub fn Problem.message(self) -> Text {
   match self {
     :no_rows => "the table has no rows of data"
     :no_column(name) => "the table has no column called {name_text(name)}"
+    :two_columns(name) => "the table has more than one column called {name_text(name)}"
     :two_baselines(name) => "{name_text(name)} is given more than one baseline"
     :no_level(name, level) =>
       "{name_text(name)} is never \"{level}\", so that can't be its baseline"
@@ -178,15 +180,7 @@ fn read_header(edit reader: csv.Reader) -> List<Text> {
   while reader.next() {
     invariant header_and_rows(reader.remaining()) == header_and_rows((old reader).remaining())
 
-    if reader.row is [""] { continue }
-
-    header = reader.row.map(name => cleaned(name))
-    named = header.filter(name => name != "")
-    if Set.of(named).size < named.size {
-      fail csv.ParseError { line: reader.line, kind: :duplicate_column }
-    }
-
-    return header
+    if reader.row is not [""] { return reader.row.map(name => cleaned(name)) }
   }
 
   fail Problem.no_rows
@@ -241,7 +235,15 @@ spec fn are_cells(cells: [Cell], position: Int, rows: [List<List<u8>>]) -> Bool 
 fn cleaned(text: Str) -> Text { unicode.nfc(unicode.trim(text)) }
 
 fn position_of(name: Text, header: [Text]) -> Int {
-  header.find(name) else fail Problem.no_column(name)
+  claim if succeeds {
+    0 <= result < header.size
+      and every at in 0..header.size { (header[at] == name) == (at == result) }
+  }
+
+  position = header.find(name) else fail Problem.no_column(name)
+  if header[position + 1..].has(name) { fail Problem.two_columns(name) }
+
+  position
 }
 
 spec fn is_missing(text: Text, is_declared_category: Bool) -> Bool {

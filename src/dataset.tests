@@ -83,7 +83,7 @@ test "a table without the data is refused" {
   expect described(each("", "x\n")) == "the table has no rows of data"
   expect described("X\n1\n") == "the table has no column called x"
   expect described("x\n1\n", Choices { categories: ["z"] }) == "the table has no column called z"
-  expect described("x, x\n1,2\n") fails csv.ParseError { kind: :duplicate_column, .. }
+  expect described("x, x\n1,2\n") == "the table has more than one column called x"
   expect described("w,x\n{each("1", "1,2,3")}\n") fails csv.ParseError {
     kind: :wrong_cell_count,
     line: 2,
