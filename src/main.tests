@@ -125,6 +125,12 @@ test "columns takes categories, baselines and standard input" with scenarios {
   })
 }
 
+test "a heading that ends in a space can be named as it's written" with scenarios {
+  with_tool(() => {
+    expect run_command("columns '0 + `aid `' -", input: "aid ,wave\n5,1\n") == printed("aid\n5")
+  })
+}
+
 test "the smallest of some long codes is the baseline" with scenarios {
   with_tool(() => {
     expect run_command(
