@@ -131,6 +131,18 @@ test "a heading that ends in a space can be named as it's written" with scenario
   })
 }
 
+const heading_parts: List<Text> = ["", " ", "\u{a0}", "e\u{301}", "1", ":", "(", "-", "~"]
+
+test "a heading can be copied into a formula and an option" (picks: [u8; 4]) with scenarios {
+  parts = picks.map(pick => heading_parts[pick % heading_parts.size])
+  heading = "{parts[..2].join("")}x{parts[2..].join("")}"
+  with_tool(() => {
+    run = run_command("columns '`{heading}`' - '--category={heading}'", input: "{heading}\n5\n7\n")
+    expect run.stderr == ""
+    expect run.stdout.lines()[1..] == ["1,0", "1,1"]
+  })
+}
+
 test "the smallest of some long codes is the baseline" with scenarios {
   with_tool(() => {
     expect run_command(
