@@ -29,7 +29,7 @@
 - Parentheses nest at most 500 deep, so that a formula can't overflow the stack.
 - A compact formula's length is counted in characters, without spaces or a `~` that was left out,
   and with names in their composed form.
-- Names and cells are compared in Unicode's composed form, and a table's are trimmed of spaces.
+- Names and cells are compared in Unicode's composed form, and trimmed of spaces, even in backticks.
   A name can't have a backtick in it, or U+1FEF, whose composed form is one.
 - A table is UTF-8 with commas. A line that's blank, or just `""`, is skipped, except below the
   header of a table with one column, where it's an empty cell, even at the end.

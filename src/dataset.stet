@@ -1,9 +1,8 @@
 // Reads the variables that a model uses from a CSV table, each as numbers or as a category.
 import csv
-import unicode
 import ./level_order
 import ./number { Number }
-import ./syntax { name_text }
+import ./syntax { cleaned, name_text }
 
 pub type Dataset { pub readonly row_count: Size, pub readonly variables: Map<Text, Variable> }
   // Each variable has one value for each row.
@@ -230,9 +229,6 @@ spec fn are_cells(cells: [Cell], position: Int, rows: [List<List<u8>>]) -> Bool 
   cells.size == rows.size
     and every row in 0..rows.size { has_cell(rows[row], position, cells[row].text) }
 }
-
-// Texts that look alike have to be alike, or one level would be split in two.
-fn cleaned(text: Str) -> Text { unicode.nfc(unicode.trim(text)) }
 
 fn position_of(name: Text, header: [Text]) -> Int {
   claim if succeeds {

@@ -7,7 +7,6 @@
 //     combination = power {":" power}
 //     power       = (name | "(" sum ")") ["^" digits]
 import scan { Scanner }
-import unicode
 import ./algebra { Sign }
 import ./syntax { Expression, Formula, Step }
 
@@ -125,26 +124,24 @@ fn parse_atom(edit input: Scanner) -> Expression {
   if steps is [only] and only.sign == :add { only.operand } else { :sum(steps) }
 }
 
-// Names are normalized, so that two ways of typing an accent give the same variable.
 fn parse_name(edit input: Scanner) -> Text? {
   skip_spaces(edit input)
   start = input.offset()
   if input.eat("`") {
-    name = input.eat_chars_while(c => c != '`' and not c.is_unsafe_to_print())
+    name = syntax.cleaned(input.eat_chars_while(c => c != '`' and not c.is_unsafe_to_print()))
     if not input.eat("`") { fail input.error_at(start, "this ` is never closed") }
     if name.is_empty() { fail input.error_at(start, "a name can't be empty") }
 
     // U+1FEF, a Greek accent, composes to a backtick.
-    composed = unicode.nfc(name)
-    if composed.contains("`") {
+    if name.contains("`") {
       fail input.error_at(start, "a name can't have a ` in it, or the accent that looks like one")
     }
 
-    return composed
+    return name
   }
 
   if not syntax.starts_name(try input.peek()) { return none }
-  unicode.nfc(input.eat_chars_while(c => syntax.continues_name(c)))
+  syntax.cleaned(input.eat_chars_while(c => syntax.continues_name(c)))
 }
 
 // The scanner's own tokens skip only ASCII spaces, and a pasted formula may have no-break ones.

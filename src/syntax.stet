@@ -25,6 +25,10 @@ pub fn continues_name(c: Char) -> Bool {
     or unicode.category(c) is :nonspacing_mark | :spacing_mark
 }
 
+// Names and levels are compared in this form, whether they're from a formula, a table or an option.
+// Otherwise a stray space, or another way of typing an accent, would split one in two.
+pub fn cleaned(text: Str) -> Text { unicode.nfc(unicode.trim(text)) }
+
 // Returns a variable's name as a formula spells it, in backticks if it needs them.
 pub fn name_text(name: Str) -> Text {
   is_plain = name.chars.first() is some(first)
