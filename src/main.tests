@@ -131,6 +131,16 @@ test "a heading that ends in a space can be named as it's written" with scenario
   })
 }
 
+test "an option takes a name in backticks, which may have an = in it" with scenarios {
+  with_tool(() => {
+    input = "sex (1=f)\n1\n2\n"
+    expect run_command("columns '`sex (1=f)`' - --baseline '`sex (1=f)`=2'", input)
+      == printed("(Intercept),`sex (1=f)`[1]\n1,1\n1,0")
+    expect run_command("columns '`sex (1=f)`' - --category '`sex (1=f)`'", input)
+      == printed("(Intercept),`sex (1=f)`[2]\n1,0\n1,1")
+  })
+}
+
 const heading_parts: List<Text> = ["", " ", "\u{a0}", "e\u{301}", "1", ":", "(", "-", "~"]
 
 test "a heading can be copied into a formula and an option" (picks: [u8; 4]) with scenarios {
