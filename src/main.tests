@@ -141,15 +141,17 @@ test "an option takes a name in backticks, which may have an = in it" with scena
   })
 }
 
-const heading_parts: List<Text> = ["", " ", "\u{a0}", "e\u{301}", "1", ":", "(", "-", "~"]
+const heading_parts: List<Text> = ["", " ", "\u{a0}", "e\u{301}", "1", ":", "(", "-", "~", "="]
 
 test "a heading can be copied into a formula and an option" (picks: [u8; 4]) with scenarios {
   parts = picks.map(pick => heading_parts[pick % heading_parts.size])
   heading = "{parts[..2].join("")}x{parts[2..].join("")}"
+  option = each("--category={heading}", "--category=`{heading}`", "--baseline=`{heading}`=<=5")
   with_tool(() => {
-    run = run_command("columns '`{heading}`' - '--category={heading}'", input: "{heading}\n5\n7\n")
+    run = run_command("columns '`{heading}`' - '{option}'", input: "{heading}\n7\n<=5\n")
     expect run.stderr == ""
-    expect run.stdout.lines()[1..] == ["1,0", "1,1"]
+    expect run.stdout.lines()[1..]
+      == if option.starts_with("--baseline") { ["1,1", "1,0"] } else { ["1,0", "1,1"] }
   })
 }
 
