@@ -25,9 +25,9 @@ type Command =
   | columns(formula: Text, csv_file: cli.FileOrDash, ColumnOptions)
 
 data ColumnOptions {
-  categories: List<Text>,         // treat this column as a category, even if it has numbers
-  baselines: List<(Text, Text)>,  // choose a category's baseline, in place of its first level
-  explain: Bool,                  // explain the columns, in place of printing their numbers
+  categories: List<Text>,  // treat this column as a category, even if it has numbers
+  baselines: List<Text>,   // choose a category's baseline, in place of its first level
+  explain: Bool,           // explain the columns, in place of printing their numbers
 }
 
 Command is cli.Cli
@@ -75,15 +75,36 @@ fn pointed_out(text: Str, mistake: scan.ParseError) -> Text {
   "{mistake.message}\n  {line}\n  {indent}^"
 }
 
+// An option may put a name in backticks, as a formula does.
+fn ColumnOptions.choices(self) -> dataset.Choices {
+  dataset.Choices {
+    categories: @categories.map(name => without_backticks(name)),
+    baselines: @baselines.map(text => name_and_level(text)),
+  }
+}
+
+fn without_backticks(name: Str) -> Text { name.strip_prefix("`")?.strip_suffix("`") else name }
+
+// A level may have an = in it, and so may a name that's in backticks.
+fn name_and_level(text: Str) -> (Text, Text) {
+  (name, level) = if text.strip_prefix("`") is some(rest) {
+    rest.cut_text("`=")
+  } else {
+    text.cut('=')
+  }
+
+  (name, level else fail Refusal { message: "--baseline takes NAME=LEVEL" })
+}
+
 fn read_table(file: cli.FileOrDash, names: [Text], options: ColumnOptions) -> Dataset {
   claim if succeeds {
     any io.Reader.read_all returned contents { result.is_read_from(contents, names) }
   }
 
+  choices = options.choices()
   bytes = io.reader_or_stdin(file.path()).read_all() catch e { fail Refusal { message: "{e}" } }
   source: Text = if file.file() is none { "standard input" } else { file.text() }
   text = bytes.utf8() else fail Refusal { message: "{source}: the table isn't UTF-8" }
-  choices = dataset.Choices { categories: options.categories, baselines: options.baselines }
   dataset.read(text, names, choices) catch e {
     fail Refusal {
       message: match e {

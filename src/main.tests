@@ -239,6 +239,8 @@ test "a bad table is refused before anything is printed" with scenarios {
       == refused("standard input: a row has a different number of cells than the header, on line 2")
     write_file("latin.csv", [u8('x'), '\n', 0xe9])
     expect run_command("columns x latin.csv") == refused("latin.csv: the table isn't UTF-8")
+    expect run_command("columns region survey.csv --baseline south")
+      == refused("--baseline takes NAME=LEVEL")
     expect run_command("columns 0 survey.csv") == refused("the model has no columns")
   })
 }
