@@ -68,3 +68,7 @@ test "a name that composes to a backtick is refused, since it couldn't be writte
   expect mistake("y ~ `a\u{1fef}b`")
     == "5: a name can't have a ` in it, or the accent that looks like one"
 }
+
+test "a hidden character in backticks is pointed out" {
+  expect mistake("y ~ `aid\u{200f}`") == "9: a name can't have the hidden character U+200F in it"
+}
