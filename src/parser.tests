@@ -72,3 +72,10 @@ test "a name that composes to a backtick is refused, since it couldn't be writte
 test "a hidden character in backticks is pointed out" {
   expect mistake("y ~ `aid\u{200f}`") == "9: a name can't have the hidden character U+200F in it"
 }
+
+test "a backtick is only called unclosed if it is" {
+  for code in 0..0x3000 {
+    c = Char.of(u32(code)) else continue
+    expect not mistake("`a{c}b`").contains("never closed")
+  }
+}
