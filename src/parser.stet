@@ -7,6 +7,7 @@
 //     combination = power {":" power}
 //     power       = (name | "(" sum ")") ["^" digits]
 import scan { Scanner }
+import unicode
 import ./algebra { Sign }
 import ./syntax { Expression, Formula, Step }
 
@@ -126,22 +127,33 @@ fn parse_atom(edit input: Scanner) -> Expression {
 
 fn parse_name(edit input: Scanner) -> Text? {
   skip_spaces(edit input)
-  start = input.offset()
-  if input.eat("`") {
-    name = syntax.cleaned(input.eat_chars_while(c => c != '`' and not c.is_unsafe_to_print()))
-    if not input.eat("`") { fail input.error_at(start, "this ` is never closed") }
-    if name.is_empty() { fail input.error_at(start, "a name can't be empty") }
-
-    // U+1FEF, a Greek accent, composes to a backtick.
-    if name.contains("`") {
-      fail input.error_at(start, "a name can't have a ` in it, or the accent that looks like one")
-    }
-
-    return name
-  }
-
+  if input.peek() == '`' { return parse_quoted_name(edit input) }
   if not syntax.starts_name(try input.peek()) { return none }
   syntax.cleaned(input.eat_chars_while(c => syntax.continues_name(c)))
+}
+
+fn parse_quoted_name(edit input: Scanner) -> Text {
+  start = input.offset()
+  _ = input.eat("`")
+  written = input.eat_chars_while(c => c != '`')
+  if not input.eat("`") { fail input.error_at(start, "this ` is never closed") }
+
+  for (at, c) in unicode.char_indices(written) {
+    if c.is_unsafe_to_print() {
+      code = Int(c).hex(4).upper_ascii()
+      fail input.error_at(start + 1 + at, "a name can't have the hidden character U+{code} in it")
+    }
+  }
+
+  name = syntax.cleaned(written)
+  if name.is_empty() { fail input.error_at(start, "a name can't be empty") }
+
+  // U+1FEF, a Greek accent, composes to a backtick.
+  if name.contains("`") {
+    fail input.error_at(start, "a name can't have a ` in it, or the accent that looks like one")
+  }
+
+  name
 }
 
 // The scanner's own tokens skip only ASCII spaces, and a pasted formula may have no-break ones.

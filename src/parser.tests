@@ -39,8 +39,8 @@ test "a mistake is reported where it is" {
   expect mistake("y ~ a b") == "7: expected +, -, *, : or ^"
   expect mistake("y ~ (a + b") == "5: this ( is never closed"
   expect mistake("y ~ a)") == "6: this ) closes nothing"
-  expect mistake("y ~ `a") == "5: this ` is never closed"
-  expect mistake("y ~ ``") == "5: a name can't be empty"
+  expect mistake(each("y ~ `a", "y ~ `a +\nb")) == "5: this ` is never closed"
+  expect mistake(each("y ~ ``", "y ~ ` `")) == "5: a name can't be empty"
   expect mistake("y + z ~ a").starts_with("7: there can only be one ~")
   expect mistake("y ~ log(a)").starts_with("8: expected an operator")
   expect mistake("y ~ a/b").starts_with("6: nesting isn't supported")
