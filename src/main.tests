@@ -125,6 +125,23 @@ test "columns takes categories, baselines and standard input" with scenarios {
   })
 }
 
+test "choosing a baseline doesn't hide a missing value" with scenarios {
+  with_tool(() => {
+    run = run_command("columns region - --baseline region=south", input: "region\nNA\nsouth\n")
+    expect run == CommandResult {
+      stdout: "(Intercept),region[NA]\n1,1\n1,0\n",
+      stderr: "formula: warning: \"NA\" is taken as a level of region, not as a missing value\n",
+    }
+  })
+}
+
+test "amounts don't turn into indicators unnoticed" with scenarios {
+  with_tool(() => {
+    expect run_command("columns aid -", input: "aid\n\"1,200\"\n\"3,400\"\n").stderr
+      == "formula: warning: \"1,200\" is taken as a level of aid, not as a number\n"
+  })
+}
+
 test "a heading that ends in a space can be named as it's written" with scenarios {
   with_tool(() => {
     expect run_command("columns '0 + `aid `' -", input: "aid ,wave\n5,1\n") == printed("aid\n5")
