@@ -142,6 +142,25 @@ test "amounts don't turn into indicators unnoticed" with scenarios {
   })
 }
 
+test "whatever the options, a mark for a missing value is refused or warned of" with scenarios {
+  mark = each("NA", "N/A", "#N/A", "NaN", "nan", "NULL", ".")
+  other = each("1", "north")
+  option = each("", "--category x", "--baseline x={other}", "--baseline 'x={mark}'")
+  with_tool(() => {
+    run = run_command("columns x - {option}", input: "x\n{other}\n{mark}\n")
+    expect run.stderr.contains("\"{mark}\"")
+  })
+}
+
+test "however amounts are written, they're read as numbers or warned of" with scenarios {
+  before = each("", "-", "\u{2212}", "$", "-€ ")
+  after = each("", ".5", ",5", ",200.50", "\u{202f}200", "'200", "%", " ₹", "٣٫٥")
+  with_tool(() => {
+    run = run_command("columns 0+x -", input: "x\n\"{before}1{after}\"\n\"{before}2{after}\"\n")
+    expect run.stdout.starts_with("x\n") != run.stderr.contains("not as a number")
+  })
+}
+
 test "a heading that ends in a space can be named as it's written" with scenarios {
   with_tool(() => {
     expect run_command("columns '0 + `aid `' -", input: "aid ,wave\n5,1\n") == printed("aid\n5")
