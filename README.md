@@ -50,7 +50,12 @@ each of its rows. The response isn't among them.
 A column of numbers is numeric, and a column of words is a category, whose first level in sorted
 order is its baseline. `--category wave` makes numeric codes a category, and `--baseline region=south`
 chooses a baseline. An option may put a name in backticks, and `--baseline` has to if there's an `=`
-in it. A missing value, or a mix of numbers and words, is refused with its line number.
+in it.
+
+An empty cell, a mark such as `NA`, or a mix of numbers and words is refused with its line number.
+In a column that an option names, only an empty cell is, and `NA` is a level, with a warning.
+Amounts such as `1,200`, `$5` and `12%` count as words, and get a warning too.
+
 `--explain` says where the columns come from:
 
     $ out/formula columns 'wave + aid:region' examples/survey.csv --category wave --explain

@@ -69,7 +69,7 @@ pub fn Problem.message(self) -> Text {
 }
 
 // What other programs write for a missing value. As a level, NA could also be Namibia.
-const missing_marks: List<Text> = ["NA", "N/A", "#N/A", "NaN", "nan", "NULL", "."]
+pub const missing_marks: List<Text> = ["NA", "N/A", "#N/A", "NaN", "nan", "NULL", "."]
 
 // The header and then each row. The csv library says where a line ends, and what its cells are.
 spec fn rows_of(text: [u8]) -> List<List<List<u8>>> { header_and_rows(csv.without_bom(text, true)) }

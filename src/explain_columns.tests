@@ -21,6 +21,10 @@ test "so does a category with one level" {
     == ["a has only one level, so its effect can't be estimated"]
 }
 
+test "codes, bands and words don't" {
+  expect level_warnings("a", ["1", "2.5", "18-24", "65+", "<5", "$", "zone 2"]).is_empty()
+}
+
 test "on complete data, there's a warning exactly when the columns are dependent" (choice: u16) {
   masks = samples.masks_of_four(choice)
   columns = masks.flat_map(mask => samples.plain_columns(mask, simpler => masks.has(simpler)))
