@@ -98,7 +98,7 @@ spec fn is_blank(cells: [List<u8>]) -> Bool { cells.size == 1 and cells[0].size 
 // Whether `text` is what's written in a row's cell, once that's trimmed and composed.
 spec fn has_cell(row: [List<u8>], position: Int, text: Text) -> Bool {
   0 <= position < row.size and any written: Text {
-    written.bytes == row[position] and cleaned(written) returns _ and cleaned(written) == text
+    written.bytes == row[position] and is_written_as(text, written)
   }
 }
 
@@ -120,8 +120,35 @@ pub spec fn Dataset.is_read_from(self, text: [u8], names: [Text]) -> Bool {
   }
 }
 
+spec fn Variable.obeys(self, name: Text, choices: Choices) -> Bool {
+  match self {
+    :numeric(_) => not choices.declares(name)
+    :category(category) => (choices.declares(name)
+        or every level in category.levels { not is_number(level) and not is_missing(level, false) })
+      and every choice in choices.baselines {
+        if is_written_as(name, choice.0) { is_written_as(category.levels[0], choice.1) }
+      }
+  }
+}
+
+spec fn Choices.declares(self, name: Text) -> Bool {
+  (any written in @categories { is_written_as(name, written) })
+    or any choice in @baselines { is_written_as(name, choice.0) }
+}
+
+spec fn is_written_as(text: Text, written: Text) -> Bool {
+  cleaned(written) returns _ and cleaned(written) == text
+}
+
 pub fn read(text: Str, names: [Text], choices: Choices) -> Dataset {
   claim if succeeds { result.is_read_from(text, names) }
+
+  // Each choice reaches the column that it names, and no other.
+  claim if succeeds {
+    every name in names {
+      result.variables.get(name) is some(variable) and variable.obeys(name, choices)
+    }
+  }
 
   var reader = csv.reader_with_blank_lines(text.trim_prefix("\u{feff}"), ',')
   header = read_header(edit reader)
@@ -131,14 +158,7 @@ pub fn read(text: Str, names: [Text], choices: Choices) -> Dataset {
     and rows_of(text)[1..] == rows_below(header.size, reader.remaining())
     and every at in 0..header.size { has_cell(rows_of(text)[0], at, header[at]) }
 
-  var categories = Set.of(choices.categories.map(name => cleaned(name)))
-  var baselines = Map<Text, Text>()
-  for (name, level) in choices.baselines {
-    if baselines.has(cleaned(name)) { fail Problem.two_baselines(name) }
-    baselines[cleaned(name)] = cleaned(level)
-    categories.add(cleaned(name))
-  }
-
+  (categories, baselines) = choices.by_name()
   for name in categories { _ = position_of(name, header) }
   positions = names.map(name => position_of(name, header))
 
@@ -149,7 +169,9 @@ pub fn read(text: Str, names: [Text], choices: Choices) -> Dataset {
   var variables = Map<Text, Variable>()
   for at, name in names {
     invariant every done in names[..at] {
-      variables.get(done) is some(variable) and variable.is_column(done, rows_of(text))
+      variables.get(done) is some(variable)
+        and variable.is_column(done, rows_of(text))
+        and variable.obeys(done, choices)
     }
 
     variable = variable_of(name, columns[at], categories.has(name), baselines.get(name))
@@ -164,6 +186,34 @@ pub fn read(text: Str, names: [Text], choices: Choices) -> Dataset {
   }
 
   Dataset { row_count, variables }
+}
+
+// Returns the cleaned names of all the declared categories, and the baselines of those that have
+// one.
+fn Choices.by_name(self) -> (Set<Text>, Map<Text, Text>) {
+  claim if succeeds {
+    every name: Text { result.0.has(name) == @declares(name) }
+  }
+
+  claim if succeeds {
+    every choice in @baselines {
+      every name: Text {
+        if is_written_as(name, choice.0) {
+          result.1.get(name) is some(level) and is_written_as(level, choice.1)
+        }
+      }
+    }
+  }
+
+  var categories = Set.of(@categories.map(name => cleaned(name)))
+  var baselines = Map<Text, Text>()
+  for (name, level) in @baselines {
+    if baselines.has(cleaned(name)) { fail Problem.two_baselines(name) }
+    baselines[cleaned(name)] = cleaned(level)
+    categories.add(cleaned(name))
+  }
+
+  (categories, baselines)
 }
 
 fn read_header(edit reader: csv.Reader) -> List<Text> {
@@ -266,6 +316,12 @@ fn variable_of(name: Str, cells: [Cell], is_declared_category: Bool, baseline: T
 
   claim if succeeds and result is :category(_) and not is_declared_category {
     every cell in cells { not is_number(cell.text) }
+  }
+
+  claim if succeeds and result is :category(category) {
+    (every level in category.levels {
+      any cell in cells { cell.text == level }
+    }) and if baseline is some(level) { category.levels[0] == level }
   }
 
   // A complete column of one kind is accepted, unless it lacks the chosen baseline.
