@@ -181,11 +181,6 @@ fn run_columns(formula_text: Str, file: cli.FileOrDash, options: ColumnOptions) 
 
 // Returns the exit code.
 fn run_compare(first_text: Str, second_text: Str) -> u8 {
-  claim if succeeds {
-    result
-      == if meaning.are_same(parser.parse(first_text), parser.parse(second_text)) { 0 } else { 1 }
-  }
-
   (_, first) = read_formula(first_text)
   (_, second) = read_formula(second_text)
   comparison = compare.compare(first, second)
@@ -195,6 +190,21 @@ fn run_compare(first_text: Str, second_text: Str) -> u8 {
 
 // Returns the exit code.
 fn run(command: Command) -> u8 {
+  claim if succeeds and command is :compare(first, second) {
+    result == if meaning.are_same(parser.parse(first), parser.parse(second)) { 0 } else { 1 }
+  }
+
+  // The columns are built from what was given, and nothing is printed beside them.
+  claim before run_columns(text, _, chosen) {
+    command is :columns(formula_text, _, options) and text == formula_text and chosen == options
+  }
+
+  claim if succeeds and command is :columns(_, _, options) and not options.explain {
+    run_columns returned _ and any read_table returned loaded {
+      any design.blocks returned found { io.printed() == columns_text(found, loaded) }
+    }
+  }
+
   match command {
     :expand(text) => {
       (formula, expanded) = read_formula(text)
@@ -212,6 +222,10 @@ fn run(command: Command) -> u8 {
 }
 
 fn main() -> u8 {
+  // The command's exit code is the program's, and a failure is never taken for a verdict.
+  claim every run returned code { result == code }
+  claim if run failed _ { result > 1 }
+
   command = cli.read<Command>("formula") catch e { return cli.report(e) }
   run(command) catch e {
     match e {
