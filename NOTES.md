@@ -9,7 +9,17 @@
   are categories.
 - **What does a `1` or a `0` inside parentheses or a combination mean?** Other programs disagree
   about `y ~ a + (b - 1)`, so we refuse it.
-- **Is the response one of the columns?** We leave it out, so the table needn't have it.
+- **Is the response one of the columns?** We leave it out, so the table needn't have it. A row
+  whose response is missing is therefore printed, though a fit would drop it.
+- **Is `NA` a level in a column that an option names?** We keep it with a warning, since it could be
+  Namibia. The alternative is to refuse it unless another option allows it.
+- **Are `1,200`, `$5` and `12%` numbers?** A comma means different things in different countries, so
+  a column of them is a category, with a warning. The alternative is to refuse it without `--category`.
+- **Which spellings are one level?** We keep `1` and `1.0` apart in a category, and `North` and
+  `north`, and texts that differ by an invisible character. `n/a` and `null` are ordinary levels.
+  None of these gets a warning.
+- **Should a huge model be refused?** There's no limit, so 21 variables joined by `*` take 4.5 GB,
+  and each one more doubles that, until memory runs out.
 
 ## Rules that must always hold
 1. A combined term is the same whatever the order of its variables, and it appears only once.
@@ -30,13 +40,14 @@
 - A compact formula's length is counted in characters, without spaces or a `~` that was left out,
   and with names in their composed form.
 - Names and cells are compared in Unicode's composed form, and trimmed of spaces, even in backticks.
-  A name can't have a backtick in it, or U+1FEF, whose composed form is one.
+  A name can't have a backtick in it, or U+1FEF, whose composed form is one. Nor can it have a
+  control character or a direction mark, so a heading with one has to be renamed to be used.
 - A table is UTF-8 with commas. A line that's blank, or just `""`, is skipped, except below the
   header of a table with one column, where it's an empty cell, even at the end.
 - Only the cells of the model's variables are checked. A repeated heading is refused only if the
   model or an option names it.
 - An empty cell is missing. So are `NA`, `N/A`, `#N/A`, `NaN`, `nan`, `NULL` and `.`, unless the
-  column is named by `--category` or `--baseline`, where they are levels.
+  column is named by `--category` or `--baseline`, where they are levels, with a warning.
 - A number has a point and no grouping, so `1,200`, `12%` and `inf` are words. Products are exact
   decimals, written with an exponent only if they'd need more than 20 zeros.
 - `--baseline` makes its column a category. Naming a column that the table lacks is refused, but

@@ -54,7 +54,8 @@ in it.
 
 An empty cell, a mark such as `NA`, or a mix of numbers and words is refused with its line number.
 In a column that an option names, only an empty cell is, and `NA` is a level, with a warning.
-Amounts such as `1,200`, `$5` and `12%` count as words, and get a warning too.
+Amounts such as `1,200`, `$5` and `12%` count as words, and get a warning too. If the table has only
+one column, a blank line is an empty cell.
 
 `--explain` says where the columns come from:
 
@@ -72,7 +73,7 @@ Amounts such as `1,200`, `$5` and `12%` count as words, and get a warning too.
                   keeps the baseline of region, since aid is absent
 
 The exit code is 0 for success, 1 if compared models differ, 2 for a mistake in the input, and 3 if
-the output couldn't be written.
+the output couldn't be written. A closed pipe, as with `| head`, ends it quietly with 141.
 
 ## Formulas
 
@@ -106,15 +107,17 @@ of memory.
 
 **Proved of columns,** when `columns` succeeds without `--explain`:
 - It prints a row of headings, then one row for each of the table's, in order, and nothing else.
+  Below the header, it skips only the blank lines of a table that has several columns.
 - Each term has one column for each way to choose a level of each of its categories, and no others.
   A baseline is left out exactly when the same term without that category is in the model.
 - Each cell spells the exact product of its column's numbers and indicators, as the same row of the
   table gives them, and is in the same position as that column's heading. Nothing is rounded.
 
-**Proved of each column of a table,** given the options that apply to it:
-- A missing value is refused. Unless the column is named as a category, it's numeric exactly when
-  all of its cells are numbers, and a mix of numbers and words is refused.
-- It's refused only for those reasons, or for lacking the chosen baseline.
+**Proved of each column that the model uses:**
+- An empty cell is refused. A column that an option names is a category, and any other is numeric
+  exactly when all of its cells are numbers. In those others, a mark for a missing value is refused,
+  and so is a mix of numbers and words.
+- Its cells are refused only for those reasons, or for lacking the chosen baseline.
 - A category's levels are its cells' texts, each once, and a chosen baseline is the first. The rest
   are numbers in exact numeric order, and then words, given enough memory to compare any two.
 
@@ -125,12 +128,14 @@ shorter.
 **Only tested:**
 - Parsing a formula, including precedence and the meaning of `0`, and writing one back.
 - That the check of a compact formula passes, and that tidying doesn't lengthen the original.
-- Reading the command line, which column each option applies to, and which marks mean "missing".
+- Reading the command line, and which marks mean "missing".
+- That a column is given no baseline unless one was chosen for it.
 - That a well-formed table is accepted as a whole.
 - Trimming and composing a table's cells. The proofs take each cell as it is after that.
-- The wording of headings, and the order of terms and of columns.
+- That a heading names the right variables and levels, and the order of terms and of columns.
 - All that `expand`, `compare` and `--explain` print, and the warnings and error messages.
 
 Random formulas and tables are compared with separate plain models, and a rank test shows that
 omitting baselines loses nothing a fit needs. The claims take what a formula means from
-src/meaning.stet, what a number means from src/numeral.stet, and what CSV means from its library.
+src/meaning.stet, what a number means from src/numeral.stet, and what CSV means from its library,
+except that src/dataset.stet says which blank lines are rows.

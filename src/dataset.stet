@@ -143,7 +143,7 @@ spec fn is_written_as(text: Text, written: Text) -> Bool {
 pub fn read(text: Str, names: [Text], choices: Choices) -> Dataset {
   claim if succeeds { result.is_read_from(text, names) }
 
-  // Each choice reaches the column that it names, and no other.
+  // Each choice reaches the column that it names, and only those are declared categories.
   claim if succeeds {
     every name in names {
       result.variables.get(name) is some(variable) and variable.obeys(name, choices)
