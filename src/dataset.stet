@@ -120,6 +120,8 @@ pub spec fn Dataset.is_read_from(self, text: [u8], names: [Text]) -> Bool {
   }
 }
 
+// A column that the choices name is a category, with its chosen baseline first. Any other can only
+// be a category if it's all words.
 spec fn Variable.obeys(self, name: Text, choices: Choices) -> Bool {
   match self {
     :numeric(_) => not choices.declares(name)
@@ -143,7 +145,7 @@ spec fn is_written_as(text: Text, written: Text) -> Bool {
 pub fn read(text: Str, names: [Text], choices: Choices) -> Dataset {
   claim if succeeds { result.is_read_from(text, names) }
 
-  // Each choice reaches the column that it names, and only those are declared categories.
+  // Each choice reaches the column that it names.
   claim if succeeds {
     every name in names {
       result.variables.get(name) is some(variable) and variable.obeys(name, choices)
@@ -188,8 +190,7 @@ pub fn read(text: Str, names: [Text], choices: Choices) -> Dataset {
   Dataset { row_count, variables }
 }
 
-// Returns the cleaned names of all the declared categories, and the baselines of those that have
-// one.
+// Returns the declared categories and the chosen baselines, under their cleaned names.
 fn Choices.by_name(self) -> (Set<Text>, Map<Text, Text>) {
   claim if succeeds {
     every name: Text { result.0.has(name) == @declares(name) }
