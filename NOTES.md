@@ -1,25 +1,7 @@
 # Notes
 
 ## Open questions about the spec
-- **Which term "covers" a baseline?** We take it to be the same term without that category, and the
-  intercept for a category alone. Nothing else counts. So `y ~ 0 + region + sex` keeps every level
-  of both, where R would drop one of sex's.
-- **When are two models "the same"?** We say: when they have the same response and the same terms.
-  `a*b` and `a + a:b` are therefore different, although they fit the same values if both variables
-  are categories.
-- **What does a `1` or a `0` inside parentheses or a combination mean?** Other programs disagree
-  about `y ~ a + (b - 1)`, so we refuse it.
-- **Is the response one of the columns?** We leave it out, so the table needn't have it. A row
-  whose response is missing is therefore printed, though a fit would drop it.
-- **Is `NA` a level in a column that an option names?** We keep it with a warning, since it could be
-  Namibia. The alternative is to refuse it unless another option allows it.
-- **Are `1,200`, `$5` and `12%` numbers?** A comma means different things in different countries, so
-  a column of them is a category, with a warning. The alternative is to refuse it without `--category`.
-- **Which spellings are one level?** We keep `1` and `1.0` apart in a category, and `North` and
-  `north`, and texts that differ by an invisible character. `n/a` and `null` are ordinary levels.
-  None of these gets a warning.
-- **Should a huge model be refused?** There's no limit, so 21 variables joined by `*` take 4.5 GB,
-  and each one more doubles that, until memory runs out.
+None.
 
 ## Rules that must always hold
 1. A combined term is the same whatever the order of its variables, and it appears only once.
@@ -28,8 +10,20 @@
 4. Two formulas are called the same exactly when they have the same response and the same terms.
 5. A compact formula is the same model as the one that I gave, and is never longer.
 6. Each row of my table gives one row of numbers, and no value is rounded, guessed or dropped.
+7. A mark for a missing value is never a level unless I named that very text for that very column.
+8. An amount is never a level of a column that I didn't name.
 
 ## Other rules
+- Only the same term without that category covers a baseline, and the intercept covers that of a
+  category alone. So `y ~ 0 + region + sex` keeps every level of both, where R would drop one of sex's.
+- Since sameness goes by responses and terms, `a*b` and `a + a:b` are different, although they fit
+  the same values if both variables are categories.
+- `0` and `1` are refused inside parentheses and combinations, as in `y ~ a + (b - 1)`.
+- The response isn't among the columns, and its cells aren't checked. So the table needn't have it,
+  and a row whose response is missing is printed.
+- A model's size has no limit. README.md says what a huge one costs.
+- `1` and `1.0` are separate levels, as are `North` and `north`, and texts that differ by an
+  invisible character. None of these gets a warning.
 - Terms are listed from the simplest, then by name, and a term's variables by name. Names and levels
   are case-sensitive, and sort by character code. Levels that are numbers come first, in exact
   numeric order. Equal ones, such as `02` and `2`, are separate levels, and go by character code.
@@ -46,12 +40,20 @@
   header of a table with one column, where it's an empty cell, even at the end.
 - Only the cells of the model's variables are checked. A repeated heading is refused only if the
   model or an option names it.
-- An empty cell is missing. So are `NA`, `N/A`, `#N/A`, `NaN`, `nan`, `NULL` and `.`, unless the
-  column is named by `--category` or `--baseline`, where they are levels, with a warning.
-- A number has a point and no grouping, so `1,200`, `12%` and `inf` are words. Products are exact
+- The marks for a missing value are `NA`, `N/A`, `#N/A`, `NaN`, `NULL` and `.`, in any mix of
+  capitals. One is refused unless `--not-missing` or `--baseline` gives that exact spelling for that
+  column. No option allows an empty cell.
+- A number has a point and no grouping, so `1,200`, `12%` and `inf` aren't numbers. Products are exact
   decimals, written with an exponent only if they'd need more than 20 zeros.
-- `--baseline` makes its column a category. Naming a column that the table lacks is refused, but
-  naming one that the model doesn't use has no effect.
+- An amount has a digit, of any script, and isn't a number. After any sign, it has only digits,
+  spaces, currency symbols, `.`, `,`, `'`, `%` and Arabic's forms of those. So `18-24` and `65+` are
+  words. An amount is refused unless an option names its column, where it's a level.
+- A mark or an amount that's allowed gets no warning.
+- If a column has several faults, the message is about its first missing value, or else its first
+  amount, or else its mix of numbers and words.
+- `--baseline` and `--not-missing` make their column a category, and read their name and text alike.
+  The text of `--not-missing` needn't occur, or be a mark. Naming a column that the table lacks is
+  refused, but naming one that the model doesn't use has no effect.
 - A `]` in a level is doubled in a heading. A table with no rows, or a model with no columns, is refused.
 - `columns` warns on standard error of a category with one level, and of the first two terms whose
   columns overlap whatever the data. It doesn't look for columns that are dependent only in this table.
