@@ -69,7 +69,24 @@ pub fn Problem.message(self) -> Text {
 }
 
 // What other programs write for a missing value. As a level, NA could also be Namibia.
-pub const missing_marks: List<Text> = ["NA", "N/A", "#N/A", "NaN", "nan", "NULL", "."]
+const missing_marks: List<Text> = ["NA", "N/A", "#N/A", "NaN", "NULL", "."]
+
+pub fn is_missing_mark(text: Str) -> Bool {
+  claim result == is_mark(text)
+
+  missing_marks.any(mark => text.bytes.equals_no_case_ascii(mark))
+}
+
+// The claims have their own list, so that a slip in the code's is caught.
+spec fn is_mark(text: Str) -> Bool {
+  lowered = text.lower_ascii()
+  lowered == "na"
+    or lowered == "n/a"
+    or lowered == "#n/a"
+    or lowered == "nan"
+    or lowered == "null"
+    or lowered == "."
+}
 
 // The header and then each row. The csv library says where a line ends, and what its cells are.
 spec fn rows_of(text: [u8]) -> List<List<List<u8>>> { header_and_rows(csv.without_bom(text, true)) }
@@ -294,7 +311,7 @@ fn position_of(name: Text, header: [Text]) -> Int {
 }
 
 spec fn is_missing(text: Text, is_declared_category: Bool) -> Bool {
-  text == "" or (not is_declared_category and missing_marks.has(text))
+  text == "" or (not is_declared_category and is_mark(text))
 }
 
 spec fn is_number(text: Text) -> Bool { Number.parse(text) is not none }
@@ -335,7 +352,7 @@ fn variable_of(name: Str, cells: [Cell], is_declared_category: Bool, baseline: T
   }
 
   for cell in cells {
-    if cell.text.is_empty() or (missing_marks.has(cell.text) and not is_declared_category) {
+    if cell.text.is_empty() or (is_missing_mark(cell.text) and not is_declared_category) {
       fail Problem.missing_value(name, cell)
     }
   }

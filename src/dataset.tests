@@ -48,12 +48,27 @@ test "a blank line in a table of one column is a missing value" {
   expect described("x\r\n1\r\n3\r\n\r\n") == "line 4: x has no value"
 }
 
-// The claims share the code's list of these.
 test "each mark for a missing value is refused, except in a declared category" {
   mark = each("NA", "N/A", "#N/A", "NaN", "nan", "NULL", ".")
   expect described("x\n{mark}\n").starts_with("line 2: x is \"{mark}\", which means missing")
   expect described("x\n{mark}\n", Choices { categories: ["x"] }) == "{mark} [0]"
   expect described("x\n{mark}\n", Choices { baselines: [("x", mark)] }) == "{mark} [0]"
+}
+
+test "a mark is one in any mix of capitals" (is_capital: [Bool; 4]) {
+  lowered = each("na", "n/a", "#n/a", "nan", "null")
+  var mark = ""
+  for at in 0..lowered.size {
+    letter = lowered[at..at + 1]
+    mark.add(if is_capital[at] { letter.upper_ascii() } else { letter })
+  }
+
+  expect described("x\nnorth\n{mark}\n").starts_with("line 3: x is \"{mark}\", which means missing")
+}
+
+test "a word that only resembles a mark is a level" {
+  word = each("N", "Nana", "N.A.", "#NA", "none", "nul", "..", "-", "ña")
+  expect described("x\n{word}\n") == "{word} [0]"
 }
 
 test "a choice about a column that the model doesn't use has no effect" {
