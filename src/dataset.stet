@@ -36,8 +36,13 @@ pub spec fn Variable.holds(self, row: Int, text: Text) -> Bool {
   }
 }
 
-// What the user has said about the columns. One that has a baseline is a category too.
-pub data Choices { categories: List<Text> = [], baselines: List<(Text, Text)> = [] }
+// What the user has said about the columns. Each pair is a column's name and one of its levels, and
+// makes that column a category too.
+pub data Choices {
+  categories: List<Text> = [],
+  baselines: List<(Text, Text)> = [],
+  not_missing: List<(Text, Text)> = [],
+}
 
 pub type Problem =
   | no_rows
@@ -62,7 +67,7 @@ pub fn Problem.message(self) -> Text {
       "line {cell.line}: {name_text(name)} has no value"
     :missing_value(name, cell) =>
       "line {cell.line}: {name_text(name)} is \"{cell.text}\", which means missing. "
-        + "If it's a level, name the column with --category"
+        + "If it's a level, say so with --not-missing NAME=TEXT"
     :mixed_values(name, numeral, word) => "{name_text(name)} is a number on line {numeral.line}, but \"{word.text}\" on line {word.line}. "
       + "If it's a category, name the column with --category"
   }
@@ -71,7 +76,7 @@ pub fn Problem.message(self) -> Text {
 // What other programs write for a missing value. As a level, NA could also be Namibia.
 const missing_marks: List<Text> = ["NA", "N/A", "#N/A", "NaN", "NULL", "."]
 
-pub fn is_missing_mark(text: Str) -> Bool {
+fn is_missing_mark(text: Str) -> Bool {
   claim result == is_mark(text)
 
   missing_marks.any(mark => text.bytes.equals_no_case_ascii(mark))
@@ -138,12 +143,15 @@ pub spec fn Dataset.is_read_from(self, text: [u8], names: [Text]) -> Bool {
 }
 
 // A column that the choices name is a category, with its chosen baseline first. Any other can only
-// be a category if it's all words.
+// be a category if it's all words. A mark is a level only if they name it for this very column.
 spec fn Variable.obeys(self, name: Text, choices: Choices) -> Bool {
   match self {
     :numeric(_) => not choices.declares(name)
     :category(category) => (choices.declares(name)
-        or every level in category.levels { not is_number(level) and not is_missing(level, false) })
+        or every level in category.levels { not is_number(level) })
+      and (every level in category.levels {
+        not is_missing(level, choices.names_level(name, level))
+      })
       and every choice in choices.baselines {
         if is_written_as(name, choice.0) { is_written_as(category.levels[0], choice.1) }
       }
@@ -152,7 +160,17 @@ spec fn Variable.obeys(self, name: Text, choices: Choices) -> Bool {
 
 spec fn Choices.declares(self, name: Text) -> Bool {
   (any written in @categories { is_written_as(name, written) })
-    or any choice in @baselines { is_written_as(name, choice.0) }
+    or (any choice in @baselines { is_written_as(name, choice.0) })
+    or any choice in @not_missing { is_written_as(name, choice.0) }
+}
+
+spec fn Choices.names_level(self, name: Text, level: Text) -> Bool {
+  (any choice in @baselines {
+    is_written_as(name, choice.0) and is_written_as(level, choice.1)
+  })
+    or any choice in @not_missing {
+      is_written_as(name, choice.0) and is_written_as(level, choice.1)
+    }
 }
 
 spec fn is_written_as(text: Text, written: Text) -> Bool {
@@ -178,6 +196,7 @@ pub fn read(text: Str, names: [Text], choices: Choices) -> Dataset {
     and every at in 0..header.size { has_cell(rows_of(text)[0], at, header[at]) }
 
   (categories, baselines) = choices.by_name()
+  named_levels = choices.named_levels()
   for name in categories { _ = position_of(name, header) }
   positions = names.map(name => position_of(name, header))
 
@@ -193,7 +212,8 @@ pub fn read(text: Str, names: [Text], choices: Choices) -> Dataset {
         and variable.obeys(done, choices)
     }
 
-    variable = variable_of(name, columns[at], categories.has(name), baselines.get(name))
+    variable =
+      variable_of(name, columns[at], categories.has(name), baselines.get(name), named_levels)
 
     // Each value comes from its own row's cell.
     prove every row in 0..row_count {
@@ -231,7 +251,18 @@ fn Choices.by_name(self) -> (Set<Text>, Map<Text, Text>) {
     categories.add(cleaned(name))
   }
 
+  for (name, _) in @not_missing { categories.add(cleaned(name)) }
+
   (categories, baselines)
+}
+
+// Returns each level that's named outright, after the name of its column. Both are cleaned.
+fn Choices.named_levels(self) -> Set<(Text, Text)> {
+  claim every name: Text {
+    every level: Text { result.has((name, level)) == @names_level(name, level) }
+  }
+
+  Set.of((@baselines + @not_missing).map(((name, level)) => (cleaned(name), cleaned(level))))
 }
 
 fn read_header(edit reader: csv.Reader) -> List<Text> {
@@ -310,13 +341,19 @@ fn position_of(name: Text, header: [Text]) -> Int {
   position
 }
 
-spec fn is_missing(text: Text, is_declared_category: Bool) -> Bool {
-  text == "" or (not is_declared_category and is_mark(text))
+spec fn is_missing(text: Text, is_named_level: Bool) -> Bool {
+  text == "" or (is_mark(text) and not is_named_level)
 }
 
 spec fn is_number(text: Text) -> Bool { Number.parse(text) is not none }
 
-fn variable_of(name: Str, cells: [Cell], is_declared_category: Bool, baseline: Text?) -> Variable {
+fn variable_of(
+  name: Text,
+  cells: [Cell],
+  is_declared_category: Bool,
+  baseline: Text?,
+  named_levels: Set<(Text, Text)>,
+) -> Variable {
   claim if succeeds {
     result.row_count() == cells.size
       and every row in 0..cells.size { result.holds(row, cells[row].text) }
@@ -324,7 +361,9 @@ fn variable_of(name: Str, cells: [Cell], is_declared_category: Bool, baseline: T
 
   // Nothing is guessed for a missing value, and a column is numeric just when it's all numbers.
   claim if succeeds {
-    every cell in cells { not is_missing(cell.text, is_declared_category) }
+    every cell in cells {
+      not is_missing(cell.text, named_levels.has((name, cell.text)))
+    }
   }
 
   claim if succeeds {
@@ -344,7 +383,7 @@ fn variable_of(name: Str, cells: [Cell], is_declared_category: Bool, baseline: T
 
   // A complete column of one kind is accepted, unless it lacks the chosen baseline.
   claim if fails {
-    (any cell in cells { is_missing(cell.text, is_declared_category) })
+    (any cell in cells { is_missing(cell.text, named_levels.has((name, cell.text))) })
       or (not is_declared_category
         and (any cell in cells { is_number(cell.text) })
         and (any cell in cells { not is_number(cell.text) }))
@@ -352,7 +391,8 @@ fn variable_of(name: Str, cells: [Cell], is_declared_category: Bool, baseline: T
   }
 
   for cell in cells {
-    if cell.text.is_empty() or (is_missing_mark(cell.text) and not is_declared_category) {
+    if cell.text.is_empty()
+        or (is_missing_mark(cell.text) and not named_levels.has((name, cell.text))) {
       fail Problem.missing_value(name, cell)
     }
   }

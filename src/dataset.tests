@@ -19,7 +19,9 @@ test "spaces, line endings and ways of typing an accent don't matter" {
 }
 
 test "numeric codes can be declared a category" {
-  expect described("x\n10\nother\n2\nNA\n02\n", Choices { categories: ["x"] })
+  expect described("x\n10\nother\n2\nZA\n02\n", Choices { categories: ["x"] })
+    == "02|2|10|ZA|other [2, 4, 1, 3, 0]"
+  expect described("x\n10\nother\n2\nNA\n02\n", Choices { not_missing: [("x", "NA")] })
     == "02|2|10|NA|other [2, 4, 1, 3, 0]"
 }
 
@@ -48,11 +50,38 @@ test "a blank line in a table of one column is a missing value" {
   expect described("x\r\n1\r\n3\r\n\r\n") == "line 4: x has no value"
 }
 
-test "each mark for a missing value is refused, except in a declared category" {
+test "each mark for a missing value is refused, unless a choice names it" {
   mark = each("NA", "N/A", "#N/A", "NaN", "nan", "NULL", ".")
   expect described("x\n{mark}\n").starts_with("line 2: x is \"{mark}\", which means missing")
-  expect described("x\n{mark}\n", Choices { categories: ["x"] }) == "{mark} [0]"
+  expect described("x\n{mark}\n", Choices { categories: ["x"] })
+    .starts_with("line 2: x is \"{mark}\", which means missing")
+  expect described("x\n{mark}\n", Choices { not_missing: [("x", mark)] }) == "{mark} [0]"
   expect described("x\n{mark}\n", Choices { baselines: [("x", mark)] }) == "{mark} [0]"
+}
+
+test "a choice allows just that spelling, in just that column" {
+  pair = each(("x", "na"), ("x", "NULL"), ("x", ""), ("w", "NA"))
+  choices = each(
+    Choices { categories: ["x"], not_missing: [pair] },
+    Choices { categories: ["x"], baselines: [pair] },
+  )
+  expect described("w,x\nNA,ZA\nNA,NA\n", choices).starts_with("line 3: x is \"NA\", which means")
+}
+
+test "several marks can be allowed, and each more than once" {
+  not_missing: List<(Text, Text)> = [("x", "NA"), (" x ", " . "), ("x", "NA"), ("x", "null")]
+  expect described("x\nNA\n.\nnull\n", Choices { baselines: [("x", "null")], not_missing })
+    == "null|.|NA [2, 1, 0]"
+}
+
+test "a text that isn't missing makes its column a category, though it's absent or no mark" {
+  expect described("x\n10\n2\n", Choices { not_missing: [("x", each("NA", "2", "other", ""))] })
+    == "2|10 [1, 0]"
+}
+
+test "no choice allows an empty cell" {
+  choices = each(Choices { not_missing: [("x", "")] }, Choices { baselines: [("x", " ")] })
+  expect described("w,x\n1,a\n2, \n", choices) == "line 3: x has no value"
 }
 
 test "a mark is one in any mix of capitals" (is_capital: [Bool; 4]) {
@@ -72,7 +101,11 @@ test "a word that only resembles a mark is a level" {
 }
 
 test "a choice about a column that the model doesn't use has no effect" {
-  choices = each(Choices { categories: ["w"] }, Choices { baselines: [("w", "absent")] })
+  choices = each(
+    Choices { categories: ["w"] },
+    Choices { baselines: [("w", "absent")] },
+    Choices { not_missing: [("w", "NA")] },
+  )
   expect described("w,x\n,2\n1,3\n", choices) == "2 3"
 }
 
@@ -98,6 +131,8 @@ test "a table without the data is refused" {
   expect described(each("", "x\n")) == "the table has no rows of data"
   expect described("X\n1\n") == "the table has no column called x"
   expect described("x\n1\n", Choices { categories: ["z"] }) == "the table has no column called z"
+  expect described("x\n1\n", Choices { not_missing: [("z", "NA")] })
+    == "the table has no column called z"
   expect described("x, x\n1,2\n") == "the table has more than one column called x"
   expect described("w,x\n{each("1", "1,2,3")}\n") fails csv.ParseError {
     kind: :wrong_cell_count,

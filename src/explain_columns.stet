@@ -79,10 +79,6 @@ fn level_warnings(name: Text, levels: [Text]) -> List<Text> {
     messages.push("{name_text(name)} has only one level, so its effect can't be estimated")
   }
 
-  for mark in levels.filter(level => dataset.is_missing_mark(level)) {
-    messages.push("\"{mark}\" is taken as a level of {name_text(name)}, not as a missing value")
-  }
-
   if levels.first_where(level => is_formatted_amount(level)) is some(amount) {
     messages.push("\"{amount}\" is taken as a level of {name_text(name)}, not as a number")
   }

@@ -25,15 +25,18 @@ type Command =
   | columns(formula: Text, csv_file: cli.FileOrDash, ColumnOptions)
 
 data ColumnOptions {
-  categories: List<Text>,  // treat this column as a category, even if it has numbers
-  baselines: List<Text>,   // choose a category's baseline, in place of its first level
-  explain: Bool,           // explain the columns, in place of printing their numbers
+  categories: List<Text>,   // treat this column as a category, even if it has numbers
+  baselines: List<Text>,    // choose a category's baseline, in place of its first level
+  not_missing: List<Text>,  // take this text, such as NA, as a real level of this category
+  explain: Bool,            // explain the columns, in place of printing their numbers
 }
 
 Command is cli.Cli
 
 ColumnOptions is cli.Cli {
-  categories as "--category NAME", baselines as "--baseline NAME=LEVEL"
+  categories as "--category NAME",
+  baselines as "--baseline NAME=LEVEL",
+  not_missing as "--not-missing NAME=TEXT"
 }
 
 // A mistake in what the user gave, with the message for them.
@@ -79,21 +82,22 @@ fn pointed_out(text: Str, mistake: scan.ParseError) -> Text {
 fn ColumnOptions.choices(self) -> dataset.Choices {
   dataset.Choices {
     categories: @categories.map(name => without_backticks(name)),
-    baselines: @baselines.map(text => name_and_level(text)),
+    baselines: @baselines.map(text => name_and_level(text, "--baseline takes NAME=LEVEL")),
+    not_missing: @not_missing.map(text => name_and_level(text, "--not-missing takes NAME=TEXT")),
   }
 }
 
 fn without_backticks(name: Str) -> Text { name.strip_prefix("`")?.strip_suffix("`") else name }
 
 // A level may have an = in it, and so may a name that's in backticks.
-fn name_and_level(text: Str) -> (Text, Text) {
+fn name_and_level(text: Str, usage: Str) -> (Text, Text) {
   (name, level) = if text.strip_prefix("`") is some(rest) {
     rest.cut_text("`=")
   } else {
     text.cut('=')
   }
 
-  (name, level else fail Refusal { message: "--baseline takes NAME=LEVEL" })
+  (name, level else fail Refusal { message: usage })
 }
 
 fn read_table(file: cli.FileOrDash, names: [Text], options: ColumnOptions) -> Dataset {

@@ -19,6 +19,13 @@ fn refused(message: Str) -> CommandResult {
   CommandResult { exit_code: 2, stderr: "formula: {message}\n" }
 }
 
+fn refused_mark(line: Int, name: Str, mark: Str) -> CommandResult {
+  refused(
+    "standard input: line {line}: {name} is \"{mark}\", which means missing. "
+      + "If it's a level, say so with --not-missing NAME=TEXT"
+  )
+}
+
 test "expand explains the spec's example" with scenarios {
   with_tool(() => {
     expect run_command("expand 'income ~ (aid + region)^2 - region'") == printed("""
@@ -128,10 +135,72 @@ test "columns takes categories, baselines and standard input" with scenarios {
 test "choosing a baseline doesn't hide a missing value" with scenarios {
   with_tool(() => {
     run = run_command("columns region - --baseline region=south", input: "region\nNA\nsouth\n")
-    expect run == CommandResult {
-      stdout: "(Intercept),region[NA]\n1,1\n1,0\n",
-      stderr: "formula: warning: \"NA\" is taken as a level of region, not as a missing value\n",
-    }
+    expect run == refused_mark(2, "region", "NA")
+    expect run_command(
+      "columns 'y ~ region' - --baseline region=south",
+      input: "region,aid\nnorth,1\nsouth,2\nn/a,3\n",
+    ) == refused_mark(4, "region", "n/a")
+  })
+}
+
+test "nor does declaring a category" with scenarios {
+  with_tool(() => {
+    expect run_command(
+      "columns 'y ~ wave + aid' - --category wave",
+      input: "wave,aid\n1,10\nNA,4\n2,7\n",
+    ) == refused_mark(3, "wave", "NA")
+  })
+}
+
+test "NA can be Namibia, with no warning" with scenarios {
+  with_tool(() => {
+    expect run_command(
+      "columns 'y ~ aid*country' - --not-missing country=NA --baseline country=ZA",
+      input: "country,aid,note\nZA,10,NA\nNA,2.5,\nBW,4,null\n",
+    )
+      == printed("""
+        (Intercept),aid,country[BW],country[NA],aid:country[BW],aid:country[NA]
+        1,10,0,0,0,0
+        1,2.5,0,1,0,2.5
+        1,4,1,0,4,0
+        """)
+    expect run_command(
+      "columns 'y ~ country + wave' - --baseline country=NA --not-missing wave=NULL",
+      input: "country,wave\nBW,1\nNA,2\nZA,10\nNA,1\n",
+    )
+      == printed("""
+        (Intercept),country[BW],country[ZA],wave[2],wave[10]
+        1,1,0,0,0
+        1,0,0,1,0
+        1,0,1,0,1
+        1,0,0,0,0
+        """)
+  })
+}
+
+test "Namibia excuses no other column, and no other spelling" with scenarios {
+  with_tool(() => {
+    expect run_command(
+      "columns 'y ~ country + origin' - --not-missing country=NA --category origin",
+      input: "country,origin\nNA,ZA\nZA,NA\n",
+    ) == refused_mark(3, "origin", "NA")
+    expect run_command(
+      "columns 'y ~ country' - --not-missing country=NA",
+      input: "country,aid\nNA,1\nZA,2\nna,3\n",
+    ) == refused_mark(4, "country", "na")
+  })
+}
+
+test "--not-missing can be repeated, and is read as --baseline is" with scenarios {
+  with_tool(() => {
+    expect run_command(
+      "columns '`a=b`' - --not-missing '` a=b `= NA ' --not-missing '`a=b`=.'",
+      input: "a=b\nNA\n.\n",
+    ) == printed("(Intercept),`a=b`[NA]\n1,1\n1,0")
+    expect run_command("columns region survey.csv --not-missing {each("NA", "'`a=b`'")}")
+      == refused("--not-missing takes NAME=TEXT")
+    expect run_command("columns region survey.csv --not-missing country=NA")
+      == refused("survey.csv: the table has no column called country")
   })
 }
 
@@ -142,13 +211,25 @@ test "amounts don't turn into indicators unnoticed" with scenarios {
   })
 }
 
-test "whatever the options, a mark for a missing value is refused or warned of" with scenarios {
-  mark = each("NA", "N/A", "#N/A", "NaN", "nan", "NULL", ".")
+test "whatever the options, a mark for a missing value is refused unless it's named"
+    with scenarios {
+  mark = each("NA", "N/A", "#N/A", "NaN", "nan", "NULL", ".", "n/a", "null")
   other = each("1", "north")
-  option = each("", "--category x", "--baseline x={other}", "--baseline 'x={mark}'")
+  option = each(
+    "",
+    "--category x",
+    "--baseline x={other}",
+    "--baseline 'x={mark}'",
+    "--not-missing x={other}",
+    "--not-missing 'x={mark}'",
+  )
   with_tool(() => {
     run = run_command("columns x - {option}", input: "x\n{other}\n{mark}\n")
-    expect run.stderr.contains("\"{mark}\"")
+    if option.contains(mark) {
+      expect run.exit_code == 0 and run.stderr == ""
+    } else {
+      expect run == refused_mark(3, "x", mark)
+    }
   })
 }
 
@@ -182,7 +263,12 @@ const heading_parts: List<Text> = ["", " ", "\u{a0}", "e\u{301}", "1", ":", "(",
 test "a heading can be copied into a formula and an option" (picks: [u8; 4]) with scenarios {
   parts = picks.map(pick => heading_parts[pick % heading_parts.size])
   heading = "{parts[..2].join("")}x{parts[2..].join("")}"
-  option = each("--category={heading}", "--category=`{heading}`", "--baseline=`{heading}`=<=5")
+  option = each(
+    "--category={heading}",
+    "--category=`{heading}`",
+    "--baseline=`{heading}`=<=5",
+    "--not-missing=`{heading}`=<=5",
+  )
   with_tool(() => {
     run = run_command("columns '`{heading}`' - '{option}'", input: "{heading}\n7\n<=5\n")
     expect run.stderr == ""
@@ -225,7 +311,7 @@ test "an awkward table's rows all come out, under the right headings" (
   }
 
   var towns = Town.all.filter(town => households.any(household => household.town == town))
-  var option = "--category town"
+  var option = if towns.has(:namibia) { "--not-missing town=NA" } else { "--category town" }
   if chooses_baseline and towns.find(:namibia) is some(at) {
     towns.insert(0, towns.remove(at))
     option = "--baseline town=NA"
