@@ -1,5 +1,6 @@
 // Reads the variables that a model uses from a CSV table, each as numbers or as a category.
 import csv
+import unicode
 import ./level_order
 import ./number { Number }
 import ./syntax { cleaned, name_text }
@@ -51,6 +52,7 @@ pub type Problem =
   | two_baselines(name: Text)
   | no_level(name: Text, level: Text)
   | missing_value(name: Text, cell: Cell)
+  | formatted_amount(name: Text, cell: Cell)
   | mixed_values(name: Text, numeral: Cell, word: Cell)
 
 pub data Cell { line: Int, text: Text }
@@ -68,6 +70,9 @@ pub fn Problem.message(self) -> Text {
     :missing_value(name, cell) =>
       "line {cell.line}: {name_text(name)} is \"{cell.text}\", which means missing. "
         + "If it's a level, say so with --not-missing NAME=TEXT"
+    :formatted_amount(name, cell) =>
+      "line {cell.line}: {name_text(name)} is \"{cell.text}\", which looks like an amount. "
+        + "Write plain numbers, or if it's a level, name the column with --category"
     :mixed_values(name, numeral, word) => "{name_text(name)} is a number on line {numeral.line}, but \"{word.text}\" on line {word.line}. "
       + "If it's a category, name the column with --category"
   }
@@ -91,6 +96,22 @@ spec fn is_mark(text: Str) -> Bool {
     or lowered == "nan"
     or lowered == "null"
     or lowered == "."
+}
+
+// The last three are Arabic's percent sign, decimal point and thousands separator.
+const amount_marks: List<Char> = ['.', ',', '\'', '%', '\u{66a}', '\u{66b}', '\u{66c}']
+
+// Whether a person would read a number here, as in 1,200, $5 or 12%, although we don't.
+fn is_formatted_amount(text: Str) -> Bool {
+  unsigned = text.strip_prefix("-") else text.strip_prefix("\u{2212}") else text.trim_prefix("+")
+  unsigned.chars.all(c => can_be_in_amount(c))
+    and unsigned.chars.any(c => unicode.is_digit(c))
+    and Number.parse(text) is none
+}
+
+fn can_be_in_amount(c: Char) -> Bool {
+  amount_marks.has(c)
+    or unicode.category(c) is :decimal_number | :currency_symbol | :space_separator
 }
 
 // The header and then each row. The csv library says where a line ends, and what its cells are.
@@ -143,12 +164,14 @@ pub spec fn Dataset.is_read_from(self, text: [u8], names: [Text]) -> Bool {
 }
 
 // A column that the choices name is a category, with its chosen baseline first. Any other can only
-// be a category if it's all words. A mark is a level only if they name it for this very column.
+// be a category if it's all words, and an amount isn't one. A mark is a level only if they name it
+// for this very column.
 spec fn Variable.obeys(self, name: Text, choices: Choices) -> Bool {
   match self {
     :numeric(_) => not choices.declares(name)
-    :category(category) => (choices.declares(name)
-        or every level in category.levels { not is_number(level) })
+    :category(category) => (choices.declares(name) or every level in category.levels {
+      not is_number(level) and not is_formatted_amount(level)
+    })
       and (every level in category.levels {
         not is_missing(level, choices.names_level(name, level))
       })
@@ -372,7 +395,9 @@ fn variable_of(
   }
 
   claim if succeeds and result is :category(_) and not is_declared_category {
-    every cell in cells { not is_number(cell.text) }
+    every cell in cells {
+      not is_number(cell.text) and not is_formatted_amount(cell.text)
+    }
   }
 
   claim if succeeds and result is :category(category) {
@@ -384,6 +409,7 @@ fn variable_of(
   // A complete column of one kind is accepted, unless it lacks the chosen baseline.
   claim if fails {
     (any cell in cells { is_missing(cell.text, named_levels.has((name, cell.text))) })
+      or (not is_declared_category and any cell in cells { is_formatted_amount(cell.text) })
       or (not is_declared_category
         and (any cell in cells { is_number(cell.text) })
         and (any cell in cells { not is_number(cell.text) }))
@@ -401,6 +427,10 @@ fn variable_of(
 
   numbers = cells.filter_map(cell => Number.parse(cell.text))
   if numbers.size == cells.size { return :numeric(numbers) }
+
+  if cells.first_where(cell => is_formatted_amount(cell.text)) is some(amount) {
+    fail Problem.formatted_amount(name, amount)
+  }
 
   // One mistyped number mustn't turn the whole column into indicators.
   if cells.first_where(cell => Number.parse(cell.text) is not none) is some(numeral)

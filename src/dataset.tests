@@ -45,6 +45,26 @@ test "missing and mistyped values are refused" {
   expect described("x\n10\n1O\n").starts_with("x is a number on line 2, but \"1O\" on line 3")
 }
 
+test "an amount is refused among numbers or words too" {
+  expect described("x\n{each("950", "north")}\n $5 \n12%\n")
+    .starts_with("line 3: x is \"$5\", which looks like an amount")
+}
+
+test "an amount is a level only if a choice names its own column" {
+  name = each("x", "w")
+  choices = each(
+    Choices { categories: [name] },
+    Choices { baselines: [(name, "10%")] },
+    Choices { not_missing: [(name, "NA")] },
+  )
+  description = described("w,x\n10%,25%\n10%,10%\n", choices)
+  if name == "x" {
+    expect description == "10%|25% [1, 0]"
+  } else {
+    expect description.starts_with("line 2: x is \"25%\", which looks like an amount")
+  }
+}
+
 test "a blank line in a table of one column is a missing value" {
   expect described("x\n1\n\n3\n") == "line 3: x has no value"
   expect described("x\r\n1\r\n3\r\n\r\n") == "line 4: x has no value"

@@ -1,8 +1,6 @@
 // Explains where a model's columns come from, and warns of those that would trouble a fit.
-import unicode
 import ./dataset { Dataset, Variable }
 import ./design { Block }
-import ./number { Number }
 import ./syntax { name_text, term_text }
 import ./term { Term }
 import ./wording
@@ -61,7 +59,9 @@ fn label(term: Term) -> Text {
 pub fn warnings(terms: Set<Term>, blocks: [Block], sheet: Dataset) -> List<Text> {
   var messages = List<Text>()
   for name, variable in sheet.variables {
-    if variable is :category(category) { messages.append(level_warnings(name, category.levels)) }
+    if variable is :category(category) and category.levels.size == 1 {
+      messages.push("{name_text(name)} has only one level, so its effect can't be estimated")
+    }
   }
 
   if overlap(terms, blocks, sheet) is some((first, second)) {
@@ -71,35 +71,6 @@ pub fn warnings(terms: Set<Term>, blocks: [Block], sheet: Dataset) -> List<Text>
   }
 
   messages
-}
-
-fn level_warnings(name: Text, levels: [Text]) -> List<Text> {
-  var messages = List<Text>()
-  if levels.size == 1 {
-    messages.push("{name_text(name)} has only one level, so its effect can't be estimated")
-  }
-
-  if levels.first_where(level => is_formatted_amount(level)) is some(amount) {
-    messages.push("\"{amount}\" is taken as a level of {name_text(name)}, not as a number")
-  }
-
-  messages
-}
-
-// The last three are Arabic's percent sign, decimal point and thousands separator.
-const amount_marks: List<Char> = ['.', ',', '\'', '%', '\u{66a}', '\u{66b}', '\u{66c}']
-
-// Whether a person would read a number here, as in 1,200, $5 or 12%, although we don't.
-fn is_formatted_amount(text: Str) -> Bool {
-  unsigned = text.strip_prefix("-") else text.strip_prefix("\u{2212}") else text.trim_prefix("+")
-  unsigned.chars.all(c => can_be_in_amount(c))
-    and unsigned.chars.any(c => unicode.is_digit(c))
-    and Number.parse(text) is none
-}
-
-fn can_be_in_amount(c: Char) -> Bool {
-  amount_marks.has(c)
-    or unicode.category(c) is :decimal_number | :currency_symbol | :space_separator
 }
 
 // Finds two terms whose columns are linearly dependent, whatever the data. The indicators of a

@@ -2,9 +2,13 @@ import ./model
 import ./parser
 import ./samples
 
-fn warnings_for(formula: Str, text: Str) -> List<Text> {
+fn warnings_for(
+  formula: Str,
+  text: Str,
+  choices: dataset.Choices = dataset.Choices {},
+) -> List<Text> {
   terms = model.expand(parser.parse(formula)).terms
-  sheet = dataset.read(text, design.variable_names(terms), dataset.Choices {})
+  sheet = dataset.read(text, design.variable_names(terms), choices)
   warnings(terms, design.blocks(terms, sheet), sheet)
 }
 
@@ -22,7 +26,8 @@ test "so does a category with one level" {
 }
 
 test "codes, bands and words don't" {
-  expect level_warnings("a", ["1", "2.5", "18-24", "65+", "<5", "$", "zone 2"]).is_empty()
+  expect warnings_for("a", "a\n18-24\n65+\n<5\n$\nzone 2\n").is_empty()
+  expect warnings_for("a", "a\n1\n2.5\n18-24\n", dataset.Choices { categories: ["a"] }).is_empty()
 }
 
 test "on complete data, there's a warning exactly when the columns are dependent" (choice: u16) {

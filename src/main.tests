@@ -26,6 +26,13 @@ fn refused_mark(line: Int, name: Str, mark: Str) -> CommandResult {
   )
 }
 
+fn refused_amount(line: Int, name: Str, amount: Str) -> CommandResult {
+  refused(
+    "standard input: line {line}: {name} is \"{amount}\", which looks like an amount. "
+      + "Write plain numbers, or if it's a level, name the column with --category"
+  )
+}
+
 test "expand explains the spec's example" with scenarios {
   with_tool(() => {
     expect run_command("expand 'income ~ (aid + region)^2 - region'") == printed("""
@@ -206,8 +213,28 @@ test "--not-missing can be repeated, and is read as --baseline is" with scenario
 
 test "amounts don't turn into indicators unnoticed" with scenarios {
   with_tool(() => {
-    expect run_command("columns aid -", input: "aid\n\"1,200\"\n\"3,400\"\n").stderr
-      == "formula: warning: \"1,200\" is taken as a level of aid, not as a number\n"
+    expect run_command("columns aid -", input: "aid\n\"1,200\"\n\"3,400\"\n")
+      == refused_amount(2, "aid", "1,200")
+    expect run_command(
+      "columns 'y ~ region + aid' -",
+      input: "region,aid\nnorth,\"1,200\"\nsouth,\"2,400\"\nnorth,\"3,100\"\n",
+    ) == refused_amount(2, "aid", "1,200")
+  })
+}
+
+test "10% can be the name of a group, with no warning" with scenarios {
+  with_tool(() => {
+    expect run_command(
+      "columns 'y ~ subsidy' - --category subsidy",
+      input: "subsidy,cost\n10%,$5\n25%,$7\n10%,$6\n50%,$9\n",
+    ) == printed("(Intercept),subsidy[25%],subsidy[50%]\n1,0,0\n1,1,0\n1,0,0\n1,0,1")
+  })
+}
+
+test "the response's cells aren't checked" with scenarios {
+  with_tool(() => {
+    expect run_command("columns 'y ~ 0 + x' -", input: "y,x\nNA,1\n$5,2\n,3\n")
+      == printed("x\n1\n2\n3")
   })
 }
 
@@ -233,12 +260,16 @@ test "whatever the options, a mark for a missing value is refused unless it's na
   })
 }
 
-test "however amounts are written, they're read as numbers or warned of" with scenarios {
+test "however amounts are written, they're read as numbers or refused" with scenarios {
   before = each("", "-", "\u{2212}", "$", "-€ ")
   after = each("", ".5", ",5", ",200.50", "\u{202f}200", "'200", "%", " ₹", "٣٫٥")
   with_tool(() => {
     run = run_command("columns 0+x -", input: "x\n\"{before}1{after}\"\n\"{before}2{after}\"\n")
-    expect run.stdout.starts_with("x\n") != run.stderr.contains("not as a number")
+    if before is "" | "-" and after is "" | ".5" {
+      expect run == printed("x\n{before}1{after}\n{before}2{after}")
+    } else {
+      expect run == refused_amount(2, "x", "{before}1{after}")
+    }
   })
 }
 
