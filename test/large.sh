@@ -35,3 +35,11 @@ awk 'BEGIN {
 "$PROGRAM" columns 'aid*region' table.csv > out
 expect_equal "$(awk -F, 'NF == 100 { rows++ } END { print rows }' out)" 100001
 expect_equal "$(awk -F, 'NR > 1 { sum += $2 } END { printf "%.0f", sum }' out)" 5000000000
+
+# A doubtful level in the last of those rows is refused, and nothing is printed.
+for row in '1,NA' '$5,r0'; do
+  code=0
+  { cat table.csv; echo "$row"; } | "$PROGRAM" columns 'aid*region' - > out 2> err || code=$?
+  expect_equal "$code $(cat out)" '2 '
+  grep -q 'line 100002: ' err
+done
