@@ -49,13 +49,17 @@ each of its rows. The response isn't among them.
 
 A column of numbers is numeric, and a column of words is a category, whose first level in sorted
 order is its baseline. `--category wave` makes numeric codes a category, and `--baseline region=south`
-chooses a baseline. An option may put a name in backticks, and `--baseline` has to if there's an `=`
-in it.
+chooses a baseline. An option may put a name in backticks, and `--baseline` and `--not-missing` have
+to if there's an `=` in it.
 
-An empty cell, a mark such as `NA`, or a mix of numbers and words is refused with its line number.
-In a column that an option names, only an empty cell is, and `NA` is a level, with a warning.
-Amounts such as `1,200`, `$5` and `12%` count as words, and get a warning too. If the table has only
-one column, a blank line is an empty cell.
+In the model's variables, these are refused with their line number:
+- An empty cell, whatever the options. If the table has only one column, a blank line is an empty cell.
+- A mark for a missing value: `NA`, `N/A`, `#N/A`, `NaN`, `NULL` or `.`, in any mix of capitals. If
+  it's a real level, as `NA` is for Namibia, say so with `--not-missing country=NA`. That makes the
+  column a category, allows that exact spelling in that column alone, and may be repeated.
+  `--baseline country=NA` allows it too.
+- An amount such as `1,200`, `$5` or `12%`, or a mix of numbers and words, unless an option names the
+  column. Write plain numbers, or use `--category` if `10%` is the name of a group.
 
 `--explain` says where the columns come from:
 
@@ -88,8 +92,11 @@ the output couldn't be written. A closed pipe, as with `| head`, ends it quietly
 | `` `net income` `` | a name that isn't just letters, digits, `_` and `.`, or starts with a digit or `.` |
 
 `^` binds tightest, then `:`, then `*`, then `+` and `-`. There are no functions such as `log(x)`.
-Each `*` can double the number of terms, and all of them are held in memory: half a million take
-about 5 seconds and 1 GB to expand, and several times as long to compact.
+
+A model's size has no limit. Each `*` can double the number of terms, and all of them are held in
+memory: half a million take about 5 seconds and 1 GB to expand, and several times as long to compact.
+21 variables joined by `*` take about 25 seconds and 4.5 GB, and each one more doubles that, until
+memory runs out.
 
 ## How far you can trust it
 
@@ -114,9 +121,11 @@ of memory.
   table gives them, and is in the same position as that column's heading. Nothing is rounded.
 
 **Proved of each column that the model uses:**
-- An empty cell is refused. A column that an option names is a category, and any other is numeric
-  exactly when all of its cells are numbers. In those others, a mark for a missing value is refused,
-  and so is a mix of numbers and words.
+- An empty cell is refused. So is a mark for a missing value, in any mix of capitals, unless
+  `--not-missing` or `--baseline` gives that very text for that very column.
+- A column that an option names is a category, and any other is numeric exactly when all of its
+  cells are numbers. In those others, a mix of numbers and words is refused, and so is a cell that's
+  recognized as an amount. Recognizing one is only tested.
 - Its cells are refused only for those reasons, or for lacking the chosen baseline.
 - A category's levels are its cells' texts, each once, and a chosen baseline is the first. The rest
   are numbers in exact numeric order, and then words, given enough memory to compare any two.
@@ -128,7 +137,8 @@ shorter.
 **Only tested:**
 - Parsing a formula, including precedence and the meaning of `0`, and writing one back.
 - That the check of a compact formula passes, and that tidying doesn't lengthen the original.
-- Reading the command line, and which marks mean "missing".
+- Reading the command line, and which texts are amounts.
+- That a refused table gives exit code 2, and prints nothing to standard output.
 - That a column is given no baseline unless one was chosen for it.
 - That a well-formed table is accepted as a whole.
 - Trimming and composing a table's cells. The proofs take each cell as it is after that.
