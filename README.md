@@ -95,7 +95,7 @@ the output couldn't be written. A closed pipe, as with `| head`, ends it quietly
 
 A model's size has no limit. Each `*` can double the number of terms, and all of them are held in
 memory: half a million take about 5 seconds and 1 GB to expand, and several times as long to compact.
-21 variables joined by `*` take about 25 seconds and 4.5 GB, and each one more doubles that, until
+21 variables joined by `*` take about 30 seconds and 4.5 GB, and each one more doubles that, until
 memory runs out.
 
 ## How far you can trust it
