@@ -7,17 +7,21 @@ None.
 1. A combined term is the same whatever the order of its variables, and it appears only once.
 2. Additions and removals take effect from left to right: the last one that mentions a term decides.
 3. A category's baseline column is omitted only when the simpler term that covers it is present.
-4. Two formulas are called the same exactly when they have the same response and the same terms.
+4. `compare` calls two formulas the same exactly when they have the same response and the same terms.
 5. A compact formula is the same model as the one that I gave, and is never longer.
 6. Each row of my table gives one row of numbers, and no value is rounded, guessed or dropped.
 7. A mark for a missing value is never a level unless I named that very text for that very column.
 8. An amount is never a level of a column that I didn't name.
+9. Two models are said to fit the same values exactly when each reproduces every column of the other,
+   with nothing rounded or left to chance.
+10. The verdict and the ranks of `fits` never depend on the baselines that I choose, or on the order
+    of the rows.
 
 ## Other rules
 - Only the same term without that category covers a baseline, and the intercept covers that of a
   category alone. So `y ~ 0 + region + sex` keeps every level of both, where R would drop one of sex's.
-- Since sameness goes by responses and terms, `a*b` and `a + a:b` are different, although they fit
-  the same values if both variables are categories.
+- Since sameness goes by responses and terms, `compare` calls `a*b` and `a + a:b` different,
+  although `fits` finds that they fit the same values if both variables are categories.
 - `0` and `1` are refused inside parentheses and combinations, as in `y ~ a + (b - 1)`.
 - The response isn't among the columns, and its cells aren't checked. So the table needn't have it,
   and a row whose response is missing is printed.
@@ -57,3 +61,12 @@ None.
 - A `]` in a level is doubled in a heading. A table with no rows, or a model with no columns, is refused.
 - `columns` warns on standard error of a category with one level, and of the first two terms whose
   columns overlap whatever the data. It doesn't look for columns that are dependent only in this table.
+- `fits` gives neither of those warnings. Its only one is `too few rows`, once, if either model's own
+  rank is the number of rows. The rank of both doesn't count for that.
+- `fits` checks the formulas, then their responses, then the table as `columns` does, and last the
+  400 places. That message is about the first such cell of the first such variable, by name.
+- The 400 places go by a cell's value, so `0e999` and `1000e-403` pass. They don't limit a product,
+  or a category's levels.
+- Rule 10 is about which level is the baseline. Naming a column of numbers with `--baseline` still
+  makes it a category, which is another model. The lists of redundant columns and of terms that only
+  one model fits go by the columns, so they can change with a baseline.
