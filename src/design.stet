@@ -260,11 +260,43 @@ pub fn number_row(blocks: [Block], sheet: Dataset, row: Int) -> List<Text> {
   cells
 }
 
-// In each row, just one column of a term can have all of its indicators at 1. It gets the product
-// of the numeric variables, and the rest get 0.
+// Returns the numbers that `number_row` spells.
+pub fn value_row(blocks: [Block], sheet: Dataset, row: Int) -> List<Number> {
+  var values = List<Number>()
+  for block in blocks { values.append(block.values(sheet, row)) }
+
+  values
+}
+
 fn Block.cells(self, sheet: Dataset, row: Int) -> List<Text> {
   claim result.size == @columns.size and every at in 0..result.size {
     numeral.spells(result[at], cell_value(@columns[at].factors, @term.variables, sheet, row))
+  }
+
+  (matching, product) = @filled_cell(sheet, row)
+  prove every column in @columns {
+    if column.factors != matching {
+      numeral.spells("0", cell_value(column.factors, @term.variables, sheet, row))
+    }
+  } by {
+    number.zero_is_spelled(cell_value(column.factors, @term.variables, sheet, row))
+  }
+
+  @columns.map(column => if column.factors == matching { product.text() } else { "0" })
+}
+
+fn Block.values(self, sheet: Dataset, row: Int) -> List<Number> {
+  (matching, product) = @filled_cell(sheet, row)
+  @columns.map(column => if column.factors == matching { product } else { Number.zero() })
+}
+
+// In each row, just one column of a term can have all of its indicators at 1. Returns its factors,
+// and the product of the numeric variables, which it gets. The rest get 0.
+fn Block.filled_cell(self, sheet: Dataset, row: Int) -> (List<Factor>, Number) {
+  claim result.1.value() == cell_value(result.0, @term.variables, sheet, row)
+  claim every column in @columns {
+    column.factors == result.0
+      or cell_value(column.factors, @term.variables, sheet, row).digits == 0
   }
 
   var product = Number.one(), matching = List<Factor>()
@@ -287,12 +319,11 @@ fn Block.cells(self, sheet: Dataset, row: Int) -> List<Text> {
 
   prove every column in @columns {
     if column.factors != matching {
-      numeral.spells("0", cell_value(column.factors, @term.variables, sheet, row))
+      cell_value(column.factors, @term.variables, sheet, row).digits == 0
     }
   } by {
     other_cells_are_zero(column.factors, matching, @term.variables, sheet, row)
-    number.zero_is_spelled(cell_value(column.factors, @term.variables, sheet, row))
   }
 
-  @columns.map(column => if column.factors == matching { product.text() } else { "0" })
+  (matching, product)
 }

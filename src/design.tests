@@ -54,6 +54,15 @@ test "headings and cells match a plain model" (choice: u16) {
   }
 }
 
+test "the values are the numbers that are printed" (choice: u16) {
+  terms = model.expand(parser.parse(samples.written_out(samples.masks_of_four(choice)))).terms
+  sheet = dataset.read(samples.full_table(), variable_names(terms), dataset.Choices {})
+  all = blocks(terms, sheet)
+  for row in 0..sheet.row_count {
+    expect value_row(all, sheet, row).map(value => value.text()) == number_row(all, sheet, row)
+  }
+}
+
 // This is the harm that the rule about baselines is there to prevent.
 test "omitting baselines never loses a pattern that all the indicators could fit" (choice: u16) {
   masks = samples.masks_of_four(choice)

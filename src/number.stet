@@ -11,6 +11,12 @@ pub spec fn Number.value(self) -> Value {
   Value { digits: @digits.value(), place: @exponent.value() }
 }
 
+pub fn Number.zero() -> Number {
+  claim result.value() == Value { digits: 0, place: 0 }
+
+  Number { digits: Integer.from_int(0), exponent: Integer.from_int(0) }
+}
+
 pub fn Number.one() -> Number {
   claim result.value() == Value { digits: 1, place: 0 }
 
@@ -84,6 +90,23 @@ fn compare_shifted(digits: Integer, zeros: Integer, other: Integer) -> Int {
   proof tens_outgrow_twos(bits, zeros.value())
   if digits.is_zero() { -other.sign() } else { digits.sign() }
 }
+
+// Multiplies all of the numbers by one power of ten that makes them whole. Their zeros get written
+// out, so the caller has to limit their places. Zero itself may have any exponent.
+pub fn made_whole(numbers: [Number]) -> List<Integer> {
+  var unit = 0
+  for number in numbers {
+    if not number.digits.is_zero() { unit = min(unit, number.place()) }
+  }
+
+  ten = Integer.from_int(10)
+  numbers.map(number => {
+    if number.digits.is_zero() { return number.digits }
+    number.digits.mul(ten.pow(number.place() - unit))
+  })
+}
+
+fn Number.place(self) -> Int { @exponent.to_int() else panic("its places were limited") }
 
 // A number that would need more zeros than this beside its digits is written with an exponent.
 const most_zeros = 20

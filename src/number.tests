@@ -46,3 +46,13 @@ test "a huge exponent is compared without writing out its zeros" {
   expect number("-999").compare(number("0{huge}")) == -1
   expect number("0").compare(number("0{huge}")) == 0
 }
+
+fn whole_texts(texts: [Text]) -> Text {
+  made_whole(texts.map(text => number(text))).map(whole => whole.decimal()).join(" ")
+}
+
+test "numbers are made whole in proportion" {
+  expect whole_texts(["1", "-2.5", "0.125", "3e2"]) == "1000 -2500 125 300000"
+  expect whole_texts(["7", "1e1"]) == "7 10"
+  expect whole_texts(["0.5", "0e{each("", "-")}99999999999999999999"]) == "5 0"
+}
