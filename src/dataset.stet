@@ -5,12 +5,26 @@ import ./level_order
 import ./number { Number }
 import ./syntax { cleaned, name_text }
 
-pub type Dataset { pub readonly row_count: Size, pub readonly variables: Map<Text, Variable> }
+pub type Dataset {
+  pub readonly row_count: Size,
+  pub readonly variables: Map<Text, Variable>,
+  lines: List<Int>,  // each row's line in the table
+}
   // Each variable has one value for each row.
   claim every _, variable in @variables { variable.row_count() == @row_count }
 
 pub fn Dataset.variable(self, name: Str) -> read Variable {
   @variables.get(name) else panic("each of the model's variables was read")
+}
+
+// Fails at a number with a nonzero digit more than this many places before or after the point.
+pub fn Dataset.check_places(self, places: Size) {
+  for name, variable in @variables {
+    if variable is :numeric(values)
+        and values.find_where(value => not value.is_within(places)) is some(row) {
+      fail Problem.too_many_places(name, @lines[row], places)
+    }
+  }
 }
 
 pub type Variable = numeric(List<Number>) | category(Category)
@@ -54,6 +68,7 @@ pub type Problem =
   | missing_value(name: Text, cell: Cell)
   | formatted_amount(name: Text, cell: Cell)
   | mixed_values(name: Text, numeral: Cell, word: Cell)
+  | too_many_places(name: Text, line: Int, places: Int)
 
 pub data Cell { line: Int, text: Text }
 
@@ -75,6 +90,8 @@ pub fn Problem.message(self) -> Text {
         + "Write plain numbers, or if it's a level, name the column with --category"
     :mixed_values(name, numeral, word) => "{name_text(name)} is a number on line {numeral.line}, but \"{word.text}\" on line {word.line}. "
       + "If it's a category, name the column with --category"
+    :too_many_places(name, line, places) =>
+      "line {line}: {name_text(name)} has a digit more than {places} places from the point"
   }
 }
 
@@ -224,7 +241,8 @@ pub fn read(text: Str, names: [Text], choices: Choices) -> Dataset {
   positions = names.map(name => position_of(name, header))
 
   prove every at in 0..names.size { has_cell(rows_of(text)[0], positions[at], names[at]) }
-  (row_count, columns) = read_columns(edit reader, header.size, positions)
+  (lines, columns) = read_columns(edit reader, header.size, positions)
+  row_count = lines.size
   if row_count == 0 { fail Problem.no_rows }
 
   var variables = Map<Text, Variable>()
@@ -247,7 +265,7 @@ pub fn read(text: Str, names: [Text], choices: Choices) -> Dataset {
     variables[name] = variable
   }
 
-  Dataset { row_count, variables }
+  Dataset { row_count, variables, lines }
 }
 
 // Returns the declared categories and the chosen baselines, under their cleaned names.
@@ -307,21 +325,28 @@ fn read_header(edit reader: csv.Reader) -> List<Text> {
   fail Problem.no_rows
 }
 
-// Returns the number of rows that were left to read, and their cells at each of the positions.
-fn read_columns(edit reader: csv.Reader, width: Int, positions: [Int]) -> (Size, List<List<Cell>>) {
+// Returns the line of each row that was left to read, and their cells at each of the positions.
+fn read_columns(
+  edit reader: csv.Reader,
+  width: Int,
+  positions: [Int],
+) -> (List<Int>, List<List<Cell>>) {
   proved require reader.separator_byte() == ',' and reader.is_exact()
-  claim if succeeds { result.0 == rows_below(width, (old reader).remaining()).size }
+  claim if succeeds {
+    result.0.size == rows_below(width, (old reader).remaining()).size
+  }
+
   claim if succeeds {
     are_columns(result.1, positions, rows_below(width, (old reader).remaining()))
   }
 
   spec rows = rows_below(width, reader.remaining())
-  var columns = List.filled(positions.size, List<Cell>()), row_count = 0
+  var columns = List.filled(positions.size, List<Cell>()), lines = List<Int>()
   while reader.next() {
     // The columns have the rows that have been read, and the reader has the rest.
-    invariant 0 <= row_count <= rows.size
-      and rows[row_count..] == rows_below(width, reader.remaining())
-      and are_columns(columns, positions, rows[..row_count])
+    invariant lines.size <= rows.size
+      and rows[lines.size..] == rows_below(width, reader.remaining())
+      and are_columns(columns, positions, rows[..lines.size])
 
     // With just one column, a blank line is how a spreadsheet writes an empty cell.
     if reader.row is [""] and width > 1 { continue }
@@ -330,16 +355,16 @@ fn read_columns(edit reader: csv.Reader, width: Int, positions: [Int]) -> (Size,
     }
 
     for at, position in positions {
-      invariant every k in 0..at { are_cells(columns[k], positions[k], rows[..row_count + 1]) }
+      invariant every k in 0..at { are_cells(columns[k], positions[k], rows[..lines.size + 1]) }
 
       text = cleaned(reader.row[position])
       columns[at].push(Cell { line: reader.line, text })
     }
 
-    row_count += 1
+    lines.push(reader.line)
   }
 
-  (row_count, columns)
+  (lines, columns)
 }
 
 spec fn are_columns(columns: [List<Cell>], positions: [Int], rows: [List<List<u8>>]) -> Bool {

@@ -165,3 +165,11 @@ test "a damaged table never causes a panic" (position: u16, new_char: Char) {
   chars[position % chars.size] = new_char
   _ = described(chars.map(c => "{c}").join("")) catch _ { return }
 }
+
+test "a number with too many places is found by its line, but a level isn't" {
+  text = "w,x,note\n1e9,1,\"a\nb\"\n\n2,0.001,\n3,1e9,\n"
+  sheet = read(text, ["w", "x"], Choices { categories: ["w"] })
+  expect sheet.check_places(2) fails Problem.too_many_places("x", 5, 2)
+  expect sheet.check_places(9) fails Problem.too_many_places("x", 6, 9)
+  sheet.check_places(10)
+}

@@ -91,6 +91,16 @@ fn compare_shifted(digits: Integer, zeros: Integer, other: Integer) -> Int {
   if digits.is_zero() { -other.sign() } else { digits.sign() }
 }
 
+// Whether every nonzero digit is at most this many places before or after the point.
+pub fn Number.is_within(self, places: Size) -> Bool {
+  if @digits.is_zero() { return true }
+
+  exponent = @exponent.to_int() else return false
+  all_digits = @digits.magnitude.decimal()
+  zeros = all_digits.size - all_digits.trim_chars("0").size
+  -places - zeros <= exponent <= places - all_digits.size
+}
+
 // Multiplies all of the numbers by one power of ten that makes them whole. Their zeros get written
 // out, so the caller has to limit their places. Zero itself may have any exponent.
 pub fn made_whole(numbers: [Number]) -> List<Integer> {

@@ -56,3 +56,22 @@ test "numbers are made whole in proportion" {
   expect whole_texts(["7", "1e1"]) == "7 10"
   expect whole_texts(["0.5", "0e{each("", "-")}99999999999999999999"]) == "5 0"
 }
+
+test "only nonzero digits count toward a number's places" {
+  zeros = "0".repeat(500)
+  huge = "99999999999999999999"
+  within = each("9e399", "-1e-400", "1000e-403", "0.01e401", "{zeros}1.{zeros}", "0e{huge}")
+  beyond = each("1e400", "-10e399", "1.5e-400", "1{zeros}", "1.{zeros}1", "1e{huge}", "1e-{huge}")
+  expect number(within).is_within(400) and not number(beyond).is_within(400)
+  expect not number("1e{each(Int.min_value(), Int.max_value())}").is_within(400)
+}
+
+type Shift = Int where -9 <= it <= 9
+
+test "a number's places are those of its digits, written out" (digits: i16, shift: Shift) {
+  written = number("{Int(digits).abs()}e{shift}").text()
+  (whole, fraction) = written.cut('.')
+  places = each(1..12)
+  expect number("{digits}e{shift}").is_within(places)
+    == (whole.size <= places and (fraction else "").size <= places)
+}
