@@ -23,6 +23,12 @@ pub fn Span.new(width: Size, from: Size, to: Size) -> Span {
   }
 }
 
+pub fn Span.of(rows: Set<List<Integer>>, width: Size, from: Size, to: Size) -> Span {
+  var span = Span.new(width, from, to)
+  for row in rows { span.add_row(row) }
+  span
+}
+
 pub fn Span.reproduces(self, column: Int) -> Bool { @relations[column] is not none }
 
 // Whether adding this row would change nothing.

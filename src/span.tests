@@ -3,9 +3,7 @@ import ./samples
 fn whole(row: [Int]) -> List<Integer> { row.map(value => Integer.from_int(value)) }
 
 fn span_of(rows: [List<Int>], from: Size, to: Size) -> Span {
-  var span = Span.new(rows[0].size, from, to)
-  for row in rows { span.add_row(whole(row)) }
-  span
+  Span.of(Set.of(rows.map(row => whole(row))), rows[0].size, from, to)
 }
 
 fn reproduced(rows: [List<Int>], from: Size, to: Size) -> List<Bool> {
