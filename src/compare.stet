@@ -38,16 +38,16 @@ pub fn Comparison.report(self, first: Model, second: Model) -> Text {
   if @is_same() { return "The models are the same:\n  {first.text()}\n" }
 
   var rows = List<(Text, Text)>()
-  if not @has_same_response {
-    rows.push(
-      ("responses", "{response_text(first)} in the first, {response_text(second)} in the second")
-    )
-  }
+  if not @has_same_response { rows.push(("responses", responses_text(first, second))) }
 
   rows.push(("only in the first", model.terms_text(@only_first)))
   rows.push(("only in the second", model.terms_text(@only_second)))
   rows.push(("in both", model.terms_text(@shared)))
   wording.section("The models are different:", rows)
+}
+
+pub fn responses_text(first: Model, second: Model) -> Text {
+  "{response_text(first)} in the first, {response_text(second)} in the second"
 }
 
 fn response_text(expanded: Model) -> Text {

@@ -10,6 +10,7 @@ import ./dataset { Dataset }
 import ./design { Block }
 import ./explain
 import ./explain_columns
+import ./fits
 import ./meaning
 import ./model { Model }
 import ./parser
@@ -22,18 +23,25 @@ type Command =
   | compare(first: Text, second: Text)  // say whether two formulas are the same model
   | compact(formula: Text)              // write a short formula for the same model
   // build the numeric columns that a fit would use, from a CSV table (- for standard input)
-  | columns(formula: Text, csv_file: cli.FileOrDash, ColumnOptions)
+  | columns(formula: Text, csv_file: cli.FileOrDash, TableOptions, ColumnOptions)
+  // say whether two models fit the same values on a CSV table (- for standard input)
+  | fits(first: Text, second: Text, csv_file: cli.FileOrDash, TableOptions)
 
-data ColumnOptions {
+data TableOptions {
   categories: List<Text>,   // treat this column as a category, even if it has numbers
   baselines: List<Text>,    // choose a category's baseline, in place of its first level
   not_missing: List<Text>,  // take this text, such as NA, as a real level of this category
-  explain: Bool,            // explain the columns, in place of printing their numbers
+}
+
+data ColumnOptions {
+  explain: Bool,  // explain the columns, in place of printing their numbers
 }
 
 Command is cli.Cli
 
-ColumnOptions is cli.Cli {
+ColumnOptions is cli.Cli
+
+TableOptions is cli.Cli {
   categories as "--category NAME",
   baselines as "--baseline NAME=LEVEL",
   not_missing as "--not-missing NAME=TEXT"
@@ -79,7 +87,7 @@ fn pointed_out(text: Str, mistake: scan.ParseError) -> Text {
 }
 
 // An option may put a name in backticks, as a formula does.
-fn ColumnOptions.choices(self) -> dataset.Choices {
+fn TableOptions.choices(self) -> dataset.Choices {
   dataset.Choices {
     categories: @categories.map(name => without_backticks(name)),
     baselines: @baselines.map(text => name_and_level(text, "--baseline takes NAME=LEVEL")),
@@ -100,14 +108,18 @@ fn name_and_level(text: Str, usage: Str) -> (Text, Text) {
   (name, level else fail Refusal { message: usage })
 }
 
-fn read_table(file: cli.FileOrDash, names: [Text], options: ColumnOptions) -> Dataset {
+fn source_name(file: cli.FileOrDash) -> Text {
+  if file.file() is none { "standard input" } else { file.text() }
+}
+
+fn read_table(file: cli.FileOrDash, names: [Text], options: TableOptions) -> Dataset {
   claim if succeeds {
     any io.Reader.read_all returned contents { result.is_read_from(contents, names) }
   }
 
   choices = options.choices()
   bytes = io.reader_or_stdin(file.path()).read_all() catch e { fail Refusal { message: "{e}" } }
-  source: Text = if file.file() is none { "standard input" } else { file.text() }
+  source = source_name(file)
   text = bytes.utf8() else fail Refusal { message: "{source}: the table isn't UTF-8" }
   dataset.read(text, names, choices) catch e {
     fail Refusal {
@@ -117,6 +129,15 @@ fn read_table(file: cli.FileOrDash, names: [Text], options: ColumnOptions) -> Da
       },
     }
   }
+}
+
+fn blocks_of(expanded: Model, sheet: Dataset) -> List<Block> {
+  blocks = design.blocks(expanded.terms, sheet)
+  if blocks.all(block => block.columns.is_empty()) {
+    fail Refusal { message: "the model has no columns" }
+  }
+
+  blocks
 }
 
 fn print(text: Str) { io.with_stdout(add => add(text)) }
@@ -152,9 +173,9 @@ fn print_columns(blocks: [Block], sheet: Dataset) {
   })
 }
 
-fn run_columns(formula_text: Str, file: cli.FileOrDash, options: ColumnOptions) {
+fn run_columns(formula_text: Str, file: cli.FileOrDash, options: TableOptions, explains: Bool) {
   // All that's printed is the columns of this formula, over the table that was read.
-  claim if succeeds and not options.explain {
+  claim if succeeds and not explains {
     any read_formula(text) returned (_, given) {
       text == formula_text and any read_table(_, names, _) returned loaded {
         names == design.variable_names(given.terms) and any design.blocks returned found {
@@ -167,16 +188,12 @@ fn run_columns(formula_text: Str, file: cli.FileOrDash, options: ColumnOptions) 
 
   (_, expanded) = read_formula(formula_text)
   sheet = read_table(file, design.variable_names(expanded.terms), options)
-  blocks = design.blocks(expanded.terms, sheet)
-  if blocks.all(block => block.columns.is_empty()) {
-    fail Refusal { message: "the model has no columns" }
-  }
-
+  blocks = blocks_of(expanded, sheet)
   for warning in explain_columns.warnings(expanded.terms, blocks, sheet) {
     io.print_error("formula: warning: {warning}")
   }
 
-  if options.explain {
+  if explains {
     print(explain_columns.report(expanded.terms, blocks, sheet))
   } else {
     print_columns(blocks, sheet)
@@ -193,17 +210,45 @@ fn run_compare(first_text: Str, second_text: Str) -> u8 {
 }
 
 // Returns the exit code.
+fn run_fits(first_text: Str, second_text: Str, file: cli.FileOrDash, options: TableOptions) -> u8 {
+  (_, first) = read_formula(first_text)
+  (_, second) = read_formula(second_text)
+  if first.response != second.response {
+    fail Refusal { message: "the responses differ: {compare.responses_text(first, second)}" }
+  }
+
+  sheet = read_table(file, design.variable_names(first.terms.union(second.terms)), options)
+  (first_blocks, second_blocks) = (blocks_of(first, sheet), blocks_of(second, sheet))
+  sheet.check_places(fits.most_places) catch problem {
+    fail Refusal { message: "{source_name(file)}: {problem.message()}" }
+  }
+
+  fit = fits.fit(first_blocks, second_blocks, sheet)
+  if fit.has_too_few_rows() {
+    io.print_error(
+      "formula: warning: too few rows: a model whose rank is the number of rows fits anything"
+    )
+  }
+
+  print(fit.report())
+  if fit.is_same() { 0 } else { different_code }
+}
+
+// Returns the exit code.
 fn run(command: Command) -> u8 {
   claim if succeeds and command is :compare(first, second) {
     result == if meaning.are_same(parser.parse(first), parser.parse(second)) { 0 } else { 1 }
   }
 
   // The columns are built from what was given, and nothing is printed beside them.
-  claim before run_columns(text, _, chosen) {
-    command is :columns(formula_text, _, options) and text == formula_text and chosen == options
+  claim before run_columns(text, _, chosen, explains) {
+    command is :columns(formula_text, _, options, output)
+      and text == formula_text
+      and chosen == options
+      and explains == output.explain
   }
 
-  claim if succeeds and command is :columns(_, _, options) and not options.explain {
+  claim if succeeds and command is :columns(_, _, _, output) and not output.explain {
     run_columns returned _ and any read_table returned loaded {
       any design.blocks returned found { io.printed() == columns_text(found, loaded) }
     }
@@ -219,7 +264,9 @@ fn run(command: Command) -> u8 {
       (formula, expanded) = read_formula(text)
       print("{compact.compact(formula, expanded)}\n")
     }
-    :columns(text, file, options) => run_columns(text, file, options)
+    :columns(text, file, options, output) => run_columns(text, file, options, output.explain)
+    :fits(first_text, second_text, file, options) =>
+      return run_fits(first_text, second_text, file, options)
   }
 
   0
