@@ -260,10 +260,32 @@ pub fn number_row(blocks: [Block], sheet: Dataset, row: Int) -> List<Text> {
   cells
 }
 
+// Whether the numbers are each column's exact value in this row.
+pub spec fn are_values(
+  numbers: [Number],
+  columns: [(Term, Column)],
+  sheet: Dataset,
+  row: Int,
+) -> Bool {
+  numbers.size == columns.size and every at in 0..columns.size {
+    is_value(numbers[at], cell_value(columns[at].1.factors, columns[at].0.variables, sheet, row))
+  }
+}
+
+pub spec fn is_value(given: Number, value: Value) -> Bool {
+  given.value() == value or given.value().digits == 0 == value.digits
+}
+
 // Returns the numbers that `number_row` spells.
 pub fn value_row(blocks: [Block], sheet: Dataset, row: Int) -> List<Number> {
+  claim are_values(result, all_columns(blocks), sheet, row)
+
   var values = List<Number>()
-  for block in blocks { values.append(block.values(sheet, row)) }
+  for at, block in blocks {
+    invariant are_values(values, all_columns(blocks[..at]), sheet, row)
+
+    values.append(block.values(sheet, row))
+  }
 
   values
 }
@@ -286,6 +308,10 @@ fn Block.cells(self, sheet: Dataset, row: Int) -> List<Text> {
 }
 
 fn Block.values(self, sheet: Dataset, row: Int) -> List<Number> {
+  claim result.size == @columns.size and every at in 0..result.size {
+    is_value(result[at], cell_value(@columns[at].factors, @term.variables, sheet, row))
+  }
+
   (matching, product) = @filled_cell(sheet, row)
   @columns.map(column => if column.factors == matching { product } else { Number.zero() })
 }

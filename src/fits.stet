@@ -1,11 +1,16 @@
 // Says whether two models fit the same values on a table, and if not, how they differ.
+import big { Integer }
 import ./dataset { Dataset }
-import ./design { Block }
+import ./design { Block, Column, all_columns }
+import ./linear { Weights }
 import ./model
-import ./number
+import ./number { Number }
+import ./numeral { Value }
 import ./span { Span }
 import ./term { Term }
 import ./wording
+
+part proofs/fits
 
 // A cell's digits may lie this far before or after the point. The limit comes from the owner.
 pub const most_places = 400
@@ -15,46 +20,140 @@ pub data Finding { term: Term, heading: Text, is_redundant: Bool, is_fit_by_othe
 
 pub data Fit { row_count: Size, first: List<Finding>, second: List<Finding>, joint_rank: Size }
 
+pub spec fn row_of(columns: [(Term, Column)], sheet: Dataset, row: Int) -> [Value] {
+  columns.map(((term, column)) => design.cell_value(column.factors, term.variables, sheet, row))
+}
+
+// Whether the columns' weighted sum is zero in each of the first `count` rows.
+pub spec fn cancels(weights: [Int], columns: [(Term, Column)], sheet: Dataset, count: Int) -> Bool {
+  every row in 0..count { linear.sums_to_zero(weights, row_of(columns, sheet, row)) }
+}
+
+// Whether some weighted sum of the columns in `from..to` equals the one at `at`, in every row.
+pub spec fn is_reproduced(
+  columns: [(Term, Column)],
+  at: Int,
+  from: Int,
+  to: Int,
+  sheet: Dataset,
+) -> Bool {
+  any weights: Weights {
+    weights.of.size == columns.size
+      and linear.isolates(weights.of, at, from, to)
+      and cancels(weights.of, columns, sheet, sheet.row_count)
+  }
+}
+
+// Whether each model reproduces every column of the other.
+pub spec fn fit_same_values(first: [Block], second: [Block], sheet: Dataset) -> Bool {
+  (both, middle) = (all_columns(first) + all_columns(second), all_columns(first).size)
+  (every at in 0..middle { is_reproduced(both, at, middle, both.size, sheet) })
+    and every at in middle..both.size { is_reproduced(both, at, 0, middle, sheet) }
+}
+
+// Whether these are the findings on the model whose columns begin at `from`, where the other
+// model has those in `other_from..other_to`.
+pub spec fn are_findings(
+  found: [Finding],
+  columns: [(Term, Column)],
+  from: Int,
+  other_from: Int,
+  other_to: Int,
+  sheet: Dataset,
+) -> Bool {
+  0 <= from <= columns.size - found.size and every at in 0..found.size {
+    found[at].term == columns[from + at].0
+      and found[at].is_redundant == is_reproduced(columns, from + at, from, from + at, sheet)
+      and found[at].is_fit_by_other
+        == is_reproduced(columns, from + at, other_from, other_to, sheet)
+  }
+}
+
 // `sheet` has to have the variables of both models, within `most_places`.
 pub fn fit(first: [Block], second: [Block], sheet: Dataset) -> Fit {
-  middle = first.sum(block => block.columns.size)
-  width = middle + second.sum(block => block.columns.size)
+  spec columns = all_columns(first) + all_columns(second)
+  claim result.is_same() == fit_same_values(first, second, sheet)
+  claim result.first.size == all_columns(first).size
+    and result.second.size == all_columns(second).size
+  claim are_findings(result.first, columns, 0, result.first.size, columns.size, sheet)
+  claim are_findings(result.second, columns, result.first.size, 0, result.first.size, sheet)
+  claim result.joint_rank
+    == range_list(0, columns.size).count(at => not is_reproduced(columns, at, 0, at, sheet))
+
+  middle = column_count(first)
+  width = middle + column_count(second)
+  proof columns_of_both(first, second)
   both = span_of_table(first + second, width, sheet)
 
   // The few rows that `both` kept stand for the whole table.
   of_first = Span.of(both.rows, width, 0, middle)
   of_second = Span.of(both.rows, width, middle, width)
-  Fit {
+  proof answers_for_table(both, both, columns, sheet)
+  proof answers_for_table(of_first, both, columns, sheet)
+  proof answers_for_table(of_second, both, columns, sheet)
+  found = Fit {
     row_count: sheet.row_count,
     first: findings(first, sheet, of_first, of_second),
     second: findings(second, sheet, of_second, of_first),
     joint_rank: List.filled_by(width, at => at).count(at => not both.reproduces(at)),
   }
+
+  prove are_findings(found.first, columns, 0, middle, width, sheet)
+  prove are_findings(found.second, columns, middle, 0, middle, sheet)
+  proof same_when_all_are_fit(found, first, second, sheet)
+  found
+}
+
+fn column_count(blocks: [Block]) -> Size {
+  claim result == all_columns(blocks).size
+
+  proof count_of_columns(blocks)
+  blocks.sum(block => block.columns.size)
 }
 
 // Multiplying a row by a power of ten doesn't change which of its weighted sums are zero.
 fn span_of_table(blocks: [Block], width: Size, sheet: Dataset) -> Span {
+  proved require width == all_columns(blocks).size
+  claim result.width() == width and result.from == 0 and result.to == width
+  claim stands_for(result.rows, all_columns(blocks), sheet, sheet.row_count)
+
   var all = Span.new(width, 0, width)
   for at in 0..sheet.row_count {
-    row = number.made_whole(design.value_row(blocks, sheet, at))
+    invariant all.width() == width and all.from == 0 and all.to == width
+    invariant stands_for(all.rows, all_columns(blocks), sheet, at)
+
+    row = whole_row(blocks, sheet, at)
+    spec before = all.rows
     if not all.agrees_with(row) { all.add_row(row) }
+    proof stands_for_one_more(before, all.rows, row, all_columns(blocks), sheet, at)
   }
 
   all
 }
 
+fn whole_row(blocks: [Block], sheet: Dataset, row: Int) -> List<Integer> {
+  claim is_whole_row(result, all_columns(blocks), sheet, row)
+
+  numbers = design.value_row(blocks, sheet, row)
+  wholes = number.made_whole(numbers)
+  proof has_same_sums(wholes, numbers, all_columns(blocks), sheet, row)
+  wholes
+}
+
 fn findings(blocks: [Block], sheet: Dataset, own: Span, other: Span) -> List<Finding> {
+  claim are_answers(result, all_columns(blocks), own, other)
+
   var found = List<Finding>()
-  for block in blocks {
-    for heading in block.headings(sheet) {
-      at = own.from + found.size
-      found.push(Finding {
-        term: block.term,
-        heading,
-        is_redundant: own.reproduces(at),
-        is_fit_by_other: other.reproduces(at),
-      })
-    }
+  for done, block in blocks {
+    invariant are_answers(found, all_columns(blocks[..done]), own, other)
+
+    start = own.from + found.size
+    found.append(List.filled_by(block.columns.size, at => Finding {
+      term: block.term,
+      heading: design.heading(block.term, block.columns[at], sheet),
+      is_redundant: own.reproduces(start + at),
+      is_fit_by_other: other.reproduces(start + at),
+    }))
   }
 
   found

@@ -104,16 +104,33 @@ pub fn Number.is_within(self, places: Size) -> Bool {
 // Multiplies all of the numbers by one power of ten that makes them whole. Their zeros get written
 // out, so the caller has to limit their places. Zero itself may have any exponent.
 pub fn made_whole(numbers: [Number]) -> List<Integer> {
+  claim any unit: Int {
+    numeral.are_in_units(
+      result.map(whole => whole.value()),
+      numbers.map(number => number.value()),
+      unit,
+    )
+  }
+
   var unit = 0
-  for number in numbers {
+  for at, number in numbers {
+    invariant every done in numbers[..at] { done.value().digits == 0 or unit <= done.value().place }
+
     if not number.digits.is_zero() { unit = min(unit, number.place()) }
   }
 
   ten = Integer.from_int(10)
-  numbers.map(number => {
+  wholes = numbers.map(number => {
     if number.digits.is_zero() { return number.digits }
     number.digits.mul(ten.pow(number.place() - unit))
   })
+
+  prove numeral.are_in_units(
+    wholes.map(whole => whole.value()),
+    numbers.map(number => number.value()),
+    unit,
+  )
+  wholes
 }
 
 fn Number.place(self) -> Int { @exponent.to_int() else panic("its places were limited") }

@@ -43,3 +43,15 @@ pub spec fn mantissa_value(text: [u8]) -> Value? {
   if not are_digits(fraction) { return none }
   Value { digits: try parsed_int(whole + fraction), place: -fraction.size }
 }
+
+// Whether each of `counts` is the value in the same position, in units of ten to the power of
+// `unit`.
+pub spec fn are_in_units(counts: [Int], values: [Value], unit: Int) -> Bool {
+  counts.size == values.size and every at in 0..values.size {
+    if values[at].digits == 0 {
+      counts[at] == 0
+    } else {
+      unit <= values[at].place and counts[at] == values[at].in_units(unit)
+    }
+  }
+}

@@ -93,9 +93,13 @@ pub fn Span.of(rows: Set<List<Integer>>, width: Size, from: Size, to: Size) -> S
   span
 }
 
+pub spec fn Span.can_reproduce(self, column: Int) -> Bool {
+  any weights: Weights { shows(weights.of, @rows, @width(), column, @from, @to) }
+}
+
 pub fn Span.reproduces(self, column: Int) -> Bool {
   require 0 <= column < @relations.size
-  claim result == any weights: Weights { shows(weights.of, @rows, @width(), column, @from, @to) }
+  claim result == @can_reproduce(column)
 
   proof if @relations[column] is some(found) {
     is_witness(self, Weights { of: values(found.weights) }, column)
