@@ -211,6 +211,26 @@ fn run_compare(first_text: Str, second_text: Str) -> u8 {
 
 // Returns the exit code.
 fn run_fits(first_text: Str, second_text: Str, file: cli.FileOrDash, options: TableOptions) -> u8 {
+  // The code is 0 exactly when these formulas' columns, over the table that was read, reproduce
+  // each other.
+  claim if succeeds {
+    any read_formula(text) returned (_, one) {
+      text == first_text and any read_formula(other_text) returned (_, other) {
+        other_text == second_text
+          and one.response == other.response
+          and any read_table(_, names, chosen) returned loaded {
+            names == design.variable_names(one.terms.union(other.terms))
+              and chosen == options
+              and any fits.fit(ones, others, _) returned _ {
+                design.are_blocks_of(ones, one.terms, loaded)
+                  and design.are_blocks_of(others, other.terms, loaded)
+                  and result == if fits.fit_same_values(ones, others, loaded) { 0 } else { 1 }
+              }
+          }
+      }
+    }
+  }
+
   (_, first) = read_formula(first_text)
   (_, second) = read_formula(second_text)
   if first.response != second.response {
@@ -251,6 +271,13 @@ fn run(command: Command) -> u8 {
   claim if succeeds and command is :columns(_, _, _, output) and not output.explain {
     run_columns returned _ and any read_table returned loaded {
       any design.blocks returned found { io.printed() == columns_text(found, loaded) }
+    }
+  }
+
+  // The verdict of `fits` is about what was given, and its code is passed on.
+  claim if succeeds and command is :fits(first, second, _, options) {
+    any run_fits(one, other, _, chosen) returned code {
+      one == first and other == second and chosen == options and result == code
     }
   }
 
