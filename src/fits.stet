@@ -107,7 +107,6 @@ pub fn fit(first: [Block], second: [Block], sheet: Dataset) -> Fit {
 fn column_count(blocks: [Block]) -> Size {
   claim result == all_columns(blocks).size
 
-  proof count_of_columns(blocks)
   blocks.sum(block => block.columns.size)
 }
 

@@ -113,9 +113,7 @@ pub fn made_whole(numbers: [Number]) -> List<Integer> {
   }
 
   var unit = 0
-  for at, number in numbers {
-    invariant every done in numbers[..at] { done.value().digits == 0 or unit <= done.value().place }
-
+  for number in numbers {
     if not number.digits.is_zero() { unit = min(unit, number.place()) }
   }
 

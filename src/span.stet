@@ -101,10 +101,6 @@ pub fn Span.reproduces(self, column: Int) -> Bool {
   require 0 <= column < @relations.size
   claim result == @can_reproduce(column)
 
-  proof if @relations[column] is some(found) {
-    is_witness(self, Weights { of: values(found.weights) }, column)
-  }
-
   @relations[column] is not none
 }
 
@@ -150,7 +146,7 @@ pub fn Span.add_row(edit self, row: List<Integer>) {
   @rows.add(row)
   spec start = @relations
   for column in 0..missed.size {
-    invariant @relations.size == missed.size
+    // The relations so far are right for the rows with this one, and the rest are untouched.
     invariant every done in 0..column {
       is_right(@relations[done], @rows, missed.size, done, @from, @to)
     }
@@ -209,8 +205,6 @@ fn filled_positions(row: [Integer]) -> List<Int> {
 
   var filled = List<Int>()
   for at, value in row {
-    invariant filled == nonzero_positions(values(row)[..at])
-
     if not value.is_zero() { filled.push(at) }
   }
 

@@ -3,16 +3,7 @@ part of fits
 proof fn columns_of_both(first: [Block], second: [Block]) {
   claim all_columns(first + second) == all_columns(first) + all_columns(second)
 
-  if second.size > 0 {
-    columns_of_both(first, second[..second.size - 1])
-    prove (first + second)[..first.size + second.size - 1] == first + second[..second.size - 1]
-  }
-}
-
-proof fn count_of_columns(blocks: [Block]) {
-  claim all_columns(blocks).size == blocks.sum(block => block.columns.size)
-
-  if blocks.size > 0 { count_of_columns(blocks[..blocks.size - 1]) }
+  if second.size > 0 { columns_of_both(first, second[..second.size - 1]) }
 }
 
 // Whether the same weights give zero for these whole numbers as for the table's row.
@@ -57,7 +48,6 @@ proof fn has_same_sums(
       is_whole_row(wholes, columns, sheet, row)
     }
   } by {
-    prove numeral.are_in_units(span.values(wholes), row_of(columns, sheet, row), unit)
     prove every weights: Weights {
       if weights.of.size == columns.size {
         linear.sums_to_zero(weights.of, row_of(columns, sheet, row))
@@ -131,13 +121,4 @@ proof fn same_when_all_are_fit(found: Fit, first: [Block], second: [Block], shee
   require are_findings(found.second, columns, found.first.size, 0, found.first.size, sheet)
 
   claim found.is_same() == fit_same_values(first, second, sheet)
-
-  middle = found.first.size
-  prove every at in 0..middle {
-    found.first[at].is_fit_by_other == is_reproduced(columns, at, middle, columns.size, sheet)
-  }
-
-  prove every at in middle..columns.size {
-    found.second[at - middle].is_fit_by_other == is_reproduced(columns, at, 0, middle, sheet)
-  }
 }

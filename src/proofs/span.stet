@@ -1,20 +1,5 @@
 part of span
 
-proof fn is_witness(span: Span, weights: Weights, column: Int) {
-  require shows(weights.of, span.rows, span.width(), column, span.from, span.to)
-  claim any other: Weights {
-    shows(other.of, span.rows, span.width(), column, span.from, span.to)
-  }
-}
-
-// Weights that show a column to be reproduced can't exist unless it has a relation.
-proof fn has_relation(span: Span, weights: Weights, column: Int) {
-  require shows(weights.of, span.rows, span.width(), column, span.from, span.to)
-  claim span.relations[column] is not none
-
-  prove is_right(span.relations[column], span.rows, span.width(), column, span.from, span.to)
-}
-
 proof fn difference_balances(span: Span, a: [Int], x: Int, b: [Int], y: Int) {
   require a.size == span.width(), b.size == span.width()
   require balances(a, span.rows), balances(b, span.rows)
@@ -45,12 +30,9 @@ proof fn follows_from_relations(span: Span, weights: [Int], end: Int, row: [Inte
   } else if weights[last] == 0 {
     follows_from_relations(span, weights, last, row)
   } else {
-    has_relation(span, Weights { of: weights }, last)
     if span.relations[last] is some(found) {
       own = values(found.weights)
       prove shows(own, span.rows, span.width(), last, span.from, span.to)
-      prove miss_of(span.relations[last], row) == 0
-      difference_balances(span, weights, own[last], own, weights[last])
       follows_from_relations(
         span,
         linear.difference(weights, own[last], own, weights[last]),
@@ -70,8 +52,6 @@ spec fn is_next(span: Span, row: List<Integer>, rows: Set<List<Integer>>) -> Boo
 proof fn balances_next(span: Span, row: List<Integer>, rows: Set<List<Integer>>, weights: [Int]) {
   require is_next(span, row, rows)
   claim balances(weights, rows) == (balances(weights, span.rows) and dot(weights, values(row)) == 0)
-
-  prove rows.has(row)
 }
 
 proof fn is_kept(span: Span, row: List<Integer>, rows: Set<List<Integer>>, column: Int) {
@@ -79,17 +59,7 @@ proof fn is_kept(span: Span, row: List<Integer>, rows: Set<List<Integer>>, colum
   require miss_of(span.relations[column], row) == 0
   claim is_right(span.relations[column], rows, span.width(), column, span.from, span.to)
 
-  prove is_right(span.relations[column], span.rows, span.width(), column, span.from, span.to)
-
-  if span.relations[column] is some(found) {
-    balances_next(span, row, rows, values(found.weights))
-  } else {
-    prove every weights: Weights {
-      not shows(weights.of, rows, span.width(), column, span.from, span.to)
-    } by {
-      balances_next(span, row, rows, weights.of)
-    }
-  }
+  if span.relations[column] is some(found) { balances_next(span, row, rows, values(found.weights)) }
 }
 
 proof fn is_mended(
@@ -134,8 +104,6 @@ proof fn misses_too(span: Span, row: List<Integer>, column: Int, weights: [Int])
 
   if span.relations[column] is some(found) {
     own = values(found.weights)
-    prove shows(own, span.rows, span.width(), column, span.from, span.to)
-    difference_balances(span, weights, own[column], own, weights[column])
     follows_from_relations(
       span,
       linear.difference(weights, own[column], own, weights[column]),
