@@ -1,7 +1,8 @@
 # Model Formula Expander
 
 `formula` expands a statistical model formula into its terms and explains them. It also compares two
-formulas, writes a compact equivalent, and builds the numeric columns that a fit would use.
+formulas, writes a compact equivalent, builds the numeric columns that a fit would use, and says
+whether two models fit the same values on a table.
 
 Build it with `stet release -o out/formula`.
 
@@ -76,8 +77,39 @@ In the model's variables, these are refused with their line number:
       aid:region  aid:region[east], aid:region[north], aid:region[south]
                   keeps the baseline of region, since aid is absent
 
-The exit code is 0 for success, 1 if compared models differ, 2 for a mistake in the input, and 3 if
-the output couldn't be written. A closed pipe, as with `| head`, ends it quietly with 141.
+**fits** says whether two models fit the same values on a table, or one is nested in the other.
+
+    $ out/formula fits 'income ~ aid + wave' 'income ~ aid*wave' examples/survey.csv --category wave
+    On this table, the first is nested in the second:
+      rows                     6
+      rank of the first        3 of 3
+      rank of the second       4 of 4
+      rank of both             4
+      redundant in the first   nothing
+      redundant in the second  nothing
+      only the first fits      nothing
+      only the second fits     aid:wave
+
+Each model has the columns that `columns` would print, and `--category`, `--baseline` and
+`--not-missing` apply to both. A model *reproduces* a column if some weighted sum of its own columns
+equals it in every row, with no tolerance. It's *nested* in another that reproduces all of its
+columns, and the two fit the same values if each is nested in the other.
+- A column is *redundant* if it's all zeros, or a weighted sum of those before it in its model. A
+  rank of `3 of 4` means that three of four columns aren't. `rank of both` counts the two models'
+  columns side by side.
+- `only the first fits` lists the first's terms that have a column which the second doesn't reproduce.
+- A model whose rank is the number of rows fits anything, so it gets a warning of `too few rows`.
+- It refuses whatever `columns` would, and also formulas whose responses differ, and a number with a
+  nonzero digit more than 400 places before or after the point.
+
+20,000 rows of amounts such as `1234.56`, with 50 columns in each model, take 1 to 5 seconds and up
+to 500 MB. Wider models and longer numbers cost much more. A category with 2,000 levels in both
+models takes about 8 seconds and 1.5 GB, and twice the levels need four times the memory. With 800
+digits in every cell, 10 columns in each model take a second, and 20 take 15.
+
+The exit code is 0 for success, 1 if `compare` or `fits` finds that the models differ, 2 for a
+mistake in the input, and 3 if the output couldn't be written. A closed pipe, as with `| head`, ends
+it quietly with 141.
 
 ## Formulas
 
@@ -130,6 +162,13 @@ of memory.
 - A category's levels are its cells' texts, each once, and a chosen baseline is the first. The rest
   are numbers in exact numeric order, and then words, given enough memory to compare any two.
 
+**Proved of fits,** when it gives a verdict:
+- The responses are the same, and each model has the columns and the exact values described above.
+- Its exit code is 0 if each model reproduces every column of the other, and 1 if not. Nothing is
+  rounded or left to chance.
+- It finds a column redundant, or reproduced by the other model, exactly when it is, and it finds the
+  right rank of both. Turning those findings into the printed report is only tested.
+
 **Checked on every run:** a compact formula is read back and expanded before it's printed, and has
 to be the same model. It's also measured against the tidied original, which is printed if it's
 shorter.
@@ -143,9 +182,12 @@ shorter.
 - That a well-formed table is accepted as a whole.
 - Trimming and composing a table's cells. The proofs take each cell as it is after that.
 - That a heading names the right variables and levels, and the order of terms and of columns.
-- All that `expand`, `compare` and `--explain` print, and the warnings and error messages.
+- That `fits` gives the same verdict and ranks for any baselines and any order of the rows.
+- Which numbers have too many places for `fits`, and that it refuses only what it should.
+- All that `expand`, `compare`, `fits` and `--explain` print, and the warnings and error messages.
 
 Random formulas and tables are compared with separate plain models, and a rank test shows that
 omitting baselines loses nothing a fit needs. The claims take what a formula means from
-src/meaning.stet, what a number means from src/numeral.stet, and what CSV means from its library,
-except that src/dataset.stet says which blank lines are rows.
+src/meaning.stet, what a number means from src/numeral.stet, what a weighted sum is from
+src/linear.stet, and what CSV means from its library, except that src/dataset.stet says which blank
+lines are rows.
