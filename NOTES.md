@@ -1,7 +1,11 @@
 # Notes
 
 ## Open questions about the spec
-None.
+- May `--drop-redundant` leave out a baseline's column that no simpler term covers? Its ticket leaves
+  out the redundant columns, but doesn't mention rule 3, which is from SPEC.md. They clash on
+  `y ~ region + region:sex` with no men in the north, where `region[north]:sex[m]` is all zeros, and
+  on `y ~ a:b + a:c` with any categories. For now rule 3 holds: the column is printed, with a
+  warning, so that fit still has no unique answer. Leaving it out would lose nothing.
 
 ## Rules that must always hold
 1. A combined term is the same whatever the order of its variables, and it appears only once.
@@ -16,6 +20,7 @@ None.
    with nothing rounded or left to chance.
 10. The verdict and the ranks of `fits` never depend on the baselines that I choose, or on the order
     of the rows.
+11. Leaving columns out loses nothing: the printed columns reproduce every column that was left out.
 
 ## Other rules
 - Only the same term without that category covers a baseline, and the intercept covers that of a
@@ -60,7 +65,8 @@ None.
   refused, but naming one that the model doesn't use has no effect.
 - A `]` in a level is doubled in a heading. A table with no rows, or a model with no columns, is refused.
 - `columns` warns on standard error of a category with one level, and of the first two terms whose
-  columns overlap whatever the data. It doesn't look for columns that are dependent only in this table.
+  columns overlap whatever the data. It looks for columns that are dependent only in this table just
+  with `--drop-redundant`.
 - `fits` gives neither of those warnings. Its only one is `too few rows`, once, if either model's own
   rank is the number of rows. The rank of both doesn't count for that.
 - `fits` checks the formulas, then their responses, then the table as `columns` does, and last the
@@ -70,3 +76,10 @@ None.
 - Rule 10 is about which level is the baseline. Naming a column of numbers with `--baseline` still
   makes it a category, which is another model. The lists of redundant columns and of terms that only
   one model fits go by the columns, so they can change with a baseline.
+- For `--drop-redundant`, a baseline's column is one with the baseline of any of its categories. One
+  warning lists those that are redundant, and they aren't listed as left out.
+- With `--drop-redundant`, the warning of an overlap goes by the columns that are printed. Warnings
+  come before the line of what's left out, and a refused run has neither.
+- `--drop-redundant` checks for `--explain` first, then all that `columns` does, then the 400 places,
+  and last that a column is left.
+- In a list of redundant headings, a control character such as a line break is shown as U+FFFD.
