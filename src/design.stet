@@ -185,6 +185,22 @@ pub spec fn all_columns(blocks: [Block]) -> [(Term, Column)] {
   all_columns(blocks[..blocks.size - 1]) + last.columns.map(column => (last.term, column))
 }
 
+// Returns the blocks with only some of their columns. `stays` has an answer for each, in order.
+pub fn select(blocks: [Block], stays: [Bool]) -> List<Block> {
+  var selected = List<Block>(), start = 0
+  for block in blocks {
+    var columns = List<Column>()
+    for at, column in block.columns {
+      if stays[start + at] { columns.push(column) }
+    }
+
+    selected.push(Block { term: block.term, columns })
+    start += block.columns.size
+  }
+
+  selected
+}
+
 pub fn heading_row(blocks: [Block], sheet: Dataset) -> List<Text> {
   claim are_headings(result, all_columns(blocks), sheet)
 

@@ -104,6 +104,13 @@ pub fn fit(first: [Block], second: [Block], sheet: Dataset) -> Fit {
   found
 }
 
+// Says of each column whether it's redundant. `sheet` has to be within `most_places`.
+pub fn redundancies(blocks: [Block], sheet: Dataset) -> List<Bool> {
+  width = column_count(blocks)
+  all = span_of_table(blocks, width, sheet)
+  List.filled_by(width, at => all.reproduces(at))
+}
+
 fn column_count(blocks: [Block]) -> Size {
   claim result == all_columns(blocks).size
 

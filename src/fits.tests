@@ -1,7 +1,7 @@
 import random
 import ./dataset { Choices }
 import ./parser
-import ./samples
+import ./samples { random_formula, random_rows, table_of, tenths }
 
 fn terms_of(formula: Str) -> Set<Term> { model.expand(parser.parse(formula)).terms }
 
@@ -40,32 +40,12 @@ test "only a model's own rank makes the rows too few" {
   expect fit_of("a", "a + b", rows).has_too_few_rows()
 }
 
-// a, b and c are categories, and d is a number of tenths.
-fn random_rows(edit rng: random.Rng) -> List<Text> {
-  List.filled_by(1 + rng.below(16), _ => {
-    levels = [3, 2, 2].map(count => ["p", "q", "r"][rng.below(count)])
-    "{levels.join(",")},{["0", "0.1", "-0.2", "1", "3e-1"][rng.below(5)]}"
-  })
-}
-
-fn table_of(rows: [Text]) -> Text { "a,b,c,d\n{rows.join("\n")}" }
-
-// Few of the terms, so that a model seldom fits everything.
-fn random_formula(edit rng: random.Rng) -> Text {
-  samples.written_out(List.filled_by(1 + rng.below(5), _ => rng.below(16)))
-}
-
 // The numbers that `columns` prints, in tenths, a column at a time.
 fn printed_columns(formula: Str, text: Str) -> List<List<Int>> {
   sheet = dataset.read(text, design.variable_names(terms_of(formula)), Choices {})
   blocks = design.blocks(terms_of(formula), sheet)
   rows = List.filled_by(sheet.row_count, row => design.number_row(blocks, sheet, row))
   List.filled_by(rows[0].size, at => rows.map(row => tenths(row[at])))
-}
-
-fn tenths(cell: Str) -> Int {
-  digits = if cell.contains(".") { cell.replace(".", "") } else { "{cell}0" }
-  digits.to_int() else panic("it has at most one place")
 }
 
 fn adds_nothing(column: List<Int>, others: [List<Int>]) -> Bool {

@@ -177,3 +177,23 @@ pub fn rank(columns: [List<Int>]) -> Int {
 
   independent.size
 }
+
+// a, b and c are categories, and d is a number of tenths.
+pub fn random_rows(edit rng: random.Rng) -> List<Text> {
+  List.filled_by(1 + rng.below(16), _ => {
+    levels = [3, 2, 2].map(count => ["p", "q", "r"][rng.below(count)])
+    "{levels.join(",")},{["0", "0.1", "-0.2", "1", "3e-1"][rng.below(5)]}"
+  })
+}
+
+pub fn table_of(rows: [Text]) -> Text { "a,b,c,d\n{rows.join("\n")}" }
+
+// Few of the terms, so that a model seldom fits everything.
+pub fn random_formula(edit rng: random.Rng) -> Text {
+  written_out(List.filled_by(1 + rng.below(5), _ => rng.below(16)))
+}
+
+pub fn tenths(cell: Str) -> Int {
+  digits = if cell.contains(".") { cell.replace(".", "") } else { "{cell}0" }
+  digits.to_int() else panic("it has at most one place")
+}
