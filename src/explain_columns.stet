@@ -1,6 +1,6 @@
 // Explains where a model's columns come from, and warns of those that would trouble a fit.
 import ./dataset { Dataset, Variable }
-import ./design { Block }
+import ./design { Block, Factor }
 import ./syntax { name_text, term_text }
 import ./term { Term }
 import ./wording
@@ -56,6 +56,7 @@ fn label(term: Term) -> Text {
   if term.is_intercept() { "the intercept" } else { term_text(term) }
 }
 
+// `blocks` has the columns that a fit gets, which may be only some of the model's.
 pub fn warnings(terms: Set<Term>, blocks: [Block], sheet: Dataset) -> List<Text> {
   var messages = List<Text>()
   for name, variable in sheet.variables {
@@ -80,21 +81,44 @@ fn overlap(terms: Set<Term>, blocks: [Block], sheet: Dataset) -> (Term, Term)? {
   spans = blocks.filter_map(block => {
     if block.columns.is_empty() { return none }
     core = block.term.variables.filter(name => not has_baseline(name, block.term, terms, sheet))
-    Span { core: Term.of(core), whole: block.term }
+    Span { core: Term.of(core), whole: block.term, columns: block.columns }
   })
 
   for wide in spans {
     if wide.core == wide.whole { continue }  // Two terms that span only themselves can't overlap.
     for other in spans {
-      if other.whole != wide.whole and wide.meets(other) { return (wide.whole, other.whole) }
+      if other.whole == wide.whole or not wide.meets(other) { continue }
+      common = wide.whole.shared_with(other.whole)
+      if wide.sums(common, sheet).has_any(other.sums(common, sheet)) {
+        return (wide.whole, other.whole)
+      }
     }
   }
 
   none
 }
 
-type Span { core: Term, whole: Term }
+type Span { core: Term, whole: Term, columns: [design.Column] }
 
 fn Span.meets(self, other: Span) -> Bool {
   @whole.divided_by(other.core) is not none and other.whole.divided_by(@core) is not none
+}
+
+// Returns the factors of each column of a simpler term that some of these columns add up to. That
+// takes one for every level of the other categories, so leaving out any of them spoils the sum.
+fn Span.sums(self, simpler: Term, sheet: Dataset) -> Set<List<Factor>> {
+  var positions = List<Int>(), needed = 1
+  for at, name in @whole.variables {
+    if simpler.variables.has(name) {
+      positions.push(at)
+    } else if sheet.variable(name) is :category(category) {
+      needed *= category.levels.size
+    }
+  }
+
+  var counts = Map<List<Factor>, Int>()
+  for column in @columns { counts.increment(positions.map(at => column.factors[at])) }
+
+  counts.retain((_, count) => count == needed)
+  Set.of(counts.keys())
 }

@@ -1,5 +1,6 @@
 import ./model
 import ./parser
+import ./redundancy
 import ./samples
 
 fn warnings_for(
@@ -35,4 +36,23 @@ test "on complete data, there's a warning exactly when the columns are dependent
   columns = masks.flat_map(mask => samples.plain_columns(mask, simpler => masks.has(simpler)))
   is_independent = samples.rank(columns.map(parts => samples.plain_values(parts))) == columns.size
   expect warnings_for(samples.written_out(masks), samples.full_table()).is_empty() == is_independent
+}
+
+fn warnings_after_leaving_out(formula: Str) -> (List<Text>, redundancy.Reduction) {
+  terms = model.expand(parser.parse(formula)).terms
+  sheet = dataset.read(samples.full_table(), design.variable_names(terms), dataset.Choices {})
+  reduction = redundancy.reduce(design.blocks(terms, sheet), sheet)
+  (warnings(terms, reduction.blocks, sheet), reduction)
+}
+
+test "an overlap that was removed gets no warning, and one that a baseline keeps does" {
+  expect warnings_after_leaving_out(each("0 + a + b + c", "a:b", "a:d + b:d")).0.is_empty()
+  expect warnings_after_leaving_out("a:b + a:c").0
+    == ["the columns of a:b and a:c overlap, so a fit has no unique answer"]
+}
+
+test "there's no warning of an overlap unless a redundant column remains" (choice: u16) {
+  (messages, reduction) =
+    warnings_after_leaving_out(samples.written_out(samples.masks_of_four(choice)))
+  expect messages.is_empty() or not reduction.redundant_baselines.is_empty()
 }
