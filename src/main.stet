@@ -2,6 +2,7 @@
 import cli
 import csv
 import io
+import printf
 import scan
 import unicode
 import ./compact
@@ -14,6 +15,7 @@ import ./fits
 import ./meaning
 import ./model { Model }
 import ./parser
+import ./redundancy
 import ./syntax { Formula }
 import ./term { Term }
 
@@ -35,6 +37,8 @@ data TableOptions {
 
 data ColumnOptions {
   explain: Bool,  // explain the columns, in place of printing their numbers
+  // leave out columns that are zeros or weighted sums of earlier ones, except baselines
+  drop_redundant: Bool,
 }
 
 Command is cli.Cli
@@ -140,6 +144,24 @@ fn blocks_of(expanded: Model, sheet: Dataset) -> List<Block> {
   blocks
 }
 
+fn check_places(sheet: Dataset, file: cli.FileOrDash) {
+  sheet.check_places(fits.most_places) catch problem {
+    fail Refusal { message: "{source_name(file)}: {problem.message()}" }
+  }
+}
+
+fn print_warnings(terms: Set<Term>, blocks: [Block], sheet: Dataset) {
+  for warning in explain_columns.warnings(terms, blocks, sheet) {
+    io.print_error("formula: warning: {warning}")
+  }
+}
+
+// Prints one line on standard error, even if a level has a line break in it.
+fn list_headings(label: Str, headings: [Text]) {
+  if headings.is_empty() { return }
+  io.print_error("formula: {label}: {printf.replace_control_chars(headings.join(", "))}")
+}
+
 fn print(text: Str) { io.with_stdout(add => add(text)) }
 
 fn csv_line(cells: [Text]) -> Text {
@@ -189,15 +211,33 @@ fn run_columns(formula_text: Str, file: cli.FileOrDash, options: TableOptions, e
   (_, expanded) = read_formula(formula_text)
   sheet = read_table(file, design.variable_names(expanded.terms), options)
   blocks = blocks_of(expanded, sheet)
-  for warning in explain_columns.warnings(expanded.terms, blocks, sheet) {
-    io.print_error("formula: warning: {warning}")
-  }
+  print_warnings(expanded.terms, blocks, sheet)
 
   if explains {
     print(explain_columns.report(expanded.terms, blocks, sheet))
   } else {
     print_columns(blocks, sheet)
   }
+}
+
+fn run_reduced_columns(formula_text: Str, file: cli.FileOrDash, options: TableOptions) {
+  (_, expanded) = read_formula(formula_text)
+  sheet = read_table(file, design.variable_names(expanded.terms), options)
+  blocks = blocks_of(expanded, sheet)
+  check_places(sheet, file)
+
+  reduction = redundancy.reduce(blocks, sheet)
+  if reduction.blocks.all(block => block.columns.is_empty()) {
+    fail Refusal { message: "the model has no columns left, since each is all zeros" }
+  }
+
+  print_warnings(expanded.terms, reduction.blocks, sheet)
+  list_headings(
+    "warning: redundant, but kept as a baseline that no simpler term covers",
+    reduction.redundant_baselines,
+  )
+  list_headings("left out", reduction.left_out)
+  print_columns(reduction.blocks, sheet)
 }
 
 // Returns the exit code.
@@ -239,9 +279,7 @@ fn run_fits(first_text: Str, second_text: Str, file: cli.FileOrDash, options: Ta
 
   sheet = read_table(file, design.variable_names(first.terms.union(second.terms)), options)
   (first_blocks, second_blocks) = (blocks_of(first, sheet), blocks_of(second, sheet))
-  sheet.check_places(fits.most_places) catch problem {
-    fail Refusal { message: "{source_name(file)}: {problem.message()}" }
-  }
+  check_places(sheet, file)
 
   fit = fits.fit(first_blocks, second_blocks, sheet)
   if fit.has_too_few_rows() {
@@ -290,6 +328,13 @@ fn run(command: Command) -> u8 {
     :compact(text) => {
       (formula, expanded) = read_formula(text)
       print("{compact.compact(formula, expanded)}\n")
+    }
+    :columns(text, file, options, output) if output.drop_redundant => {
+      if output.explain {
+        fail Refusal { message: "--drop-redundant can't be used with --explain" }
+      }
+
+      run_reduced_columns(text, file, options)
     }
     :columns(text, file, options, output) => run_columns(text, file, options, output.explain)
     :fits(first_text, second_text, file, options) =>

@@ -22,6 +22,9 @@ expect_exit 0 "$PROGRAM" --help
 expect_text out usage
 expect_text out 'fits FIRST SECOND CSV-FILE'
 
+expect_exit 0 "$PROGRAM" columns --help
+expect_text out --drop-redundant
+
 expect_exit 0 "$PROGRAM" expand 'income ~ (aid + region)^2 - region'
 expect_text out 'income ~ 1 + aid + aid:region'
 
