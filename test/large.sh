@@ -43,3 +43,18 @@ for row in '1,NA' '$5,r0'; do
   expect_equal "$code $(cat out)" '2 '
   grep -q 'line 100002: ' err
 done
+
+# 50 districts lie within 8 regions, so 7 of the 57 columns are redundant.
+awk 'BEGIN {
+  print "region,district"
+  for (row = 0; row < 100000; row++) print "r" row % 50 % 8 ",d" row % 50
+}' > table.csv
+"$PROGRAM" columns 'region + district' table.csv --drop-redundant > out 2> err
+expect_equal "$(cat err)" "formula: left out: $(seq -s ', ' -f 'region[r%g]' 7)"
+"$PROGRAM" columns 'region + district' table.csv | cut -d, -f1-50 | cmp - out
+
+# One more row, at the very end, makes one of them count.
+echo r7,d0 >> table.csv
+"$PROGRAM" columns 'region + district' table.csv --drop-redundant > out 2> err
+expect_equal "$(cat err)" "formula: left out: $(seq -s ', ' -f 'region[r%g]' 6)"
+"$PROGRAM" columns 'region + district' table.csv | cut -d, -f1-50,57 | cmp - out
