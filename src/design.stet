@@ -185,12 +185,30 @@ pub spec fn all_columns(blocks: [Block]) -> [(Term, Column)] {
   all_columns(blocks[..blocks.size - 1]) + last.columns.map(column => (last.term, column))
 }
 
+// The items that `stays` is true for, in the same order.
+pub spec fn selection<T>(items: [T], stays: [Bool]) -> [T] {
+  last = items.last() else return []
+  earlier = selection(items[..items.size - 1], stays)
+  if stays.get(items.size - 1) == true { earlier + [last] } else { earlier }
+}
+
 // Returns the blocks with only some of their columns. `stays` has an answer for each, in order.
 pub fn select(blocks: [Block], stays: [Bool]) -> List<Block> {
+  claim all_columns(result) == selection(all_columns(blocks), stays)
+
   var selected = List<Block>(), start = 0
-  for block in blocks {
+  for done, block in blocks {
+    invariant start == all_columns(blocks[..done]).size
+    invariant all_columns(selected) == selection(all_columns(blocks[..done]), stays)
+
     var columns = List<Column>()
     for at, column in block.columns {
+      invariant every each in columns { each.factors.size == block.term.variables.size }
+      invariant all_columns(selected) + columns.map(each => (block.term, each)) == selection(
+        all_columns(blocks[..done]) + block.columns[..at].map(each => (block.term, each)),
+        stays,
+      )
+
       if stays[start + at] { columns.push(column) }
     }
 

@@ -106,8 +106,13 @@ pub fn fit(first: [Block], second: [Block], sheet: Dataset) -> Fit {
 
 // Says of each column whether it's redundant. `sheet` has to be within `most_places`.
 pub fn redundancies(blocks: [Block], sheet: Dataset) -> List<Bool> {
+  claim result.size == all_columns(blocks).size and every at in 0..result.size {
+    result[at] == is_reproduced(all_columns(blocks), at, 0, at, sheet)
+  }
+
   width = column_count(blocks)
   all = span_of_table(blocks, width, sheet)
+  proof answers_for_table(all, all, all_columns(blocks), sheet)
   List.filled_by(width, at => all.reproduces(at))
 }
 

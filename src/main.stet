@@ -221,6 +221,21 @@ fn run_columns(formula_text: Str, file: cli.FileOrDash, options: TableOptions, e
 }
 
 fn run_reduced_columns(formula_text: Str, file: cli.FileOrDash, options: TableOptions) {
+  // All that's printed is what remains of this formula's columns, over the table that was read.
+  claim if succeeds {
+    any read_formula(text) returned (_, given) {
+      text == formula_text and any read_table(_, names, chosen) returned loaded {
+        names == design.variable_names(given.terms)
+          and chosen == options
+          and any redundancy.reduce(all, _) returned reduced {
+            design.are_blocks_of(all, given.terms, loaded)
+              and redundancy.remains_of(reduced.blocks, all, loaded)
+              and io.printed() == columns_text(reduced.blocks, loaded)
+          }
+      }
+    }
+  }
+
   (_, expanded) = read_formula(formula_text)
   sheet = read_table(file, design.variable_names(expanded.terms), options)
   blocks = blocks_of(expanded, sheet)
@@ -306,9 +321,24 @@ fn run(command: Command) -> u8 {
       and explains == output.explain
   }
 
-  claim if succeeds and command is :columns(_, _, _, output) and not output.explain {
+  claim if succeeds
+      and command is :columns(_, _, _, output)
+      and not output.explain
+      and not output.drop_redundant {
     run_columns returned _ and any read_table returned loaded {
       any design.blocks returned found { io.printed() == columns_text(found, loaded) }
+    }
+  }
+
+  claim if succeeds
+      and command is :columns(formula_text, _, options, output)
+      and output.drop_redundant {
+    not output.explain and any run_reduced_columns(text, _, chosen) returned _ {
+      text == formula_text and chosen == options and any read_table returned loaded {
+        any redundancy.reduce returned reduced {
+          io.printed() == columns_text(reduced.blocks, loaded)
+        }
+      }
     }
   }
 

@@ -1,7 +1,10 @@
 // Leaves out the columns that add nothing to a fit on this table.
 import ./dataset { Dataset }
-import ./design { Block }
+import ./design { Block, Column, all_columns, selection }
 import ./fits
+import ./term { Term }
+
+part proofs/redundancy
 
 pub data Reduction {
   blocks: List<Block>,              // the columns that remain
@@ -9,14 +12,30 @@ pub data Reduction {
   redundant_baselines: List<Text>,  // the headings of those that remain although they're redundant
 }
 
+// Whether each column stays: it does if it's a baseline's, or those before it don't reproduce it.
+pub spec fn staying(columns: [(Term, Column)], sheet: Dataset) -> [Bool] {
+  range_list(0, columns.size).map(at => {
+    columns[at].1.factors.has(design.baseline) or not fits.is_reproduced(columns, at, 0, at, sheet)
+  })
+}
+
+// Whether `remaining` has just the columns of `blocks` that stay, in the same order.
+pub spec fn remains_of(remaining: [Block], blocks: [Block], sheet: Dataset) -> Bool {
+  all_columns(remaining) == selection(all_columns(blocks), staying(all_columns(blocks), sheet))
+}
+
 // `sheet` has to have the model's variables, within `fits.most_places`.
 pub fn reduce(blocks: [Block], sheet: Dataset) -> Reduction {
+  claim remains_of(result.blocks, blocks, sheet)
+
   is_redundant = fits.redundancies(blocks, sheet)
 
   // A model only has a baseline's column if no simpler term covers it, and then it has to stay.
   is_baseline =
     blocks.flat_map(block => block.columns.map(column => column.factors.has(design.baseline)))
   stays = List.filled_by(is_redundant.size, at => is_baseline[at] or not is_redundant[at])
+  proof baselines_line_up(blocks)
+  prove stays == staying(all_columns(blocks), sheet)
 
   var left_out = List<Text>(), redundant_baselines = List<Text>()
   for at, heading in design.heading_row(blocks, sheet) {
