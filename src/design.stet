@@ -186,7 +186,7 @@ pub spec fn all_columns(blocks: [Block]) -> [(Term, Column)] {
 }
 
 // The items that `stays` is true for, in the same order.
-pub spec fn selection<T>(items: [T], stays: [Bool]) -> [T] {
+pub spec fn selection<T: Exact>(items: [T], stays: [Bool]) -> [T] {
   last = items.last() else return []
   earlier = selection(items[..items.size - 1], stays)
   if stays.get(items.size - 1) == true { earlier + [last] } else { earlier }

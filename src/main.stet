@@ -230,6 +230,7 @@ fn run_reduced_columns(formula_text: Str, file: cli.FileOrDash, options: TableOp
           and any redundancy.reduce(all, _) returned reduced {
             design.are_blocks_of(all, given.terms, loaded)
               and redundancy.remains_of(reduced.blocks, all, loaded)
+              and redundancy.loses_nothing(reduced.blocks, all, loaded)
               and io.printed() == columns_text(reduced.blocks, loaded)
           }
       }

@@ -2,6 +2,7 @@
 import ./dataset { Dataset }
 import ./design { Block, Column, all_columns, selection }
 import ./fits
+import ./linear { Weights, dot }
 import ./term { Term }
 
 part proofs/redundancy
@@ -24,9 +25,22 @@ pub spec fn remains_of(remaining: [Block], blocks: [Block], sheet: Dataset) -> B
   all_columns(remaining) == selection(all_columns(blocks), staying(all_columns(blocks), sheet))
 }
 
+// Whether some weighted sum of the columns equals `other`, in every row.
+pub spec fn reproduce(columns: [(Term, Column)], other: (Term, Column), sheet: Dataset) -> Bool {
+  fits.is_reproduced(columns + [other], columns.size, 0, columns.size, sheet)
+}
+
+// Whether the remaining columns reproduce every column of `blocks` that isn't among them.
+pub spec fn loses_nothing(remaining: [Block], blocks: [Block], sheet: Dataset) -> Bool {
+  every column in all_columns(blocks) {
+    all_columns(remaining).has(column) or reproduce(all_columns(remaining), column, sheet)
+  }
+}
+
 // `sheet` has to have the model's variables, within `fits.most_places`.
 pub fn reduce(blocks: [Block], sheet: Dataset) -> Reduction {
   claim remains_of(result.blocks, blocks, sheet)
+  claim loses_nothing(result.blocks, blocks, sheet)
 
   is_redundant = fits.redundancies(blocks, sheet)
 
@@ -36,6 +50,7 @@ pub fn reduce(blocks: [Block], sheet: Dataset) -> Reduction {
   stays = List.filled_by(is_redundant.size, at => is_baseline[at] or not is_redundant[at])
   proof baselines_line_up(blocks)
   prove stays == staying(all_columns(blocks), sheet)
+  proof nothing_is_lost(all_columns(blocks), stays, sheet)
 
   var left_out = List<Text>(), redundant_baselines = List<Text>()
   for at, heading in design.heading_row(blocks, sheet) {
