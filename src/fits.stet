@@ -112,6 +112,8 @@ pub fn redundancies(blocks: [Block], sheet: Dataset) -> List<Bool> {
 
   width = column_count(blocks)
   all = span_of_table(blocks, width, sheet)
+
+  // The few rows that `all` kept stand for the whole table.
   proof answers_for_table(all, all, all_columns(blocks), sheet)
   List.filled_by(width, at => all.reproduces(at))
 }

@@ -73,7 +73,6 @@ proof fn substitute(
 
   last = end - 1
   if end == 0 {
-    prove uses_only_remaining(weights, stays, at)
     remaining_reproduce(columns, stays, sheet, at, weights)
   } else if stays[last] {
     substitute(columns, stays, sheet, at, weights, last)
@@ -84,7 +83,6 @@ proof fn substitute(
       }
     } by {
       difference_cancels(weights, own.of[last], own.of, weights[last], columns, sheet)
-      prove own.of[at] == 0
       substitute(
         columns,
         stays,
@@ -231,7 +229,6 @@ proof fn sum_of_selection(
 
   if columns.size > 0 {
     last = columns.size - 1
-    prove fits.row_of(columns[..last], sheet, row) == fits.row_of(columns, sheet, row)[..last]
     sum_of_selection(columns[..last], stays, sheet, at, weights[..last], row, unit)
     prove counts_of(columns[..last], sheet, row, unit) == counts[..last]
     if stays[last] {
