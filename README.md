@@ -77,6 +77,29 @@ In the model's variables, these are refused with their line number:
       aid:region  aid:region[east], aid:region[north], aid:region[south]
                   keeps the baseline of region, since aid is absent
 
+`--drop-redundant` leaves out the columns that `fits` calls redundant: those that are all zeros, or
+exactly a weighted sum of the columns before them. The rest keep their headings, order and values.
+If any are left out, one line on standard error lists them.
+
+    $ out/formula columns '0 + region + wave' examples/survey.csv --category wave --drop-redundant
+    formula: left out: wave[2]
+    region[east],region[north],region[south],wave[1]
+    0,1,0,1
+    0,0,1,0
+    1,0,0,0
+    0,0,1,1
+    0,1,0,0
+    1,0,0,1
+
+- A column with a category's baseline stays even if it's redundant, since a baseline is omitted only
+  when the simpler term that covers it is present. A warning lists such columns, and a fit has no
+  unique answer with them in. Adding that term avoids it: write `region*sex` for `region + region:sex`.
+- An overlap that has been removed gets no warning. A category with one level still gets one.
+- It refuses whatever `columns` would, and also `--explain`, a model with no column left, and a number
+  with a nonzero digit more than 400 places before or after the point.
+- 20,000 rows of 50 columns take about a second. Memory grows with the square of the columns: 2,000
+  take about 130 MB, and 10,000 take 3 GB and 12 seconds. Long numbers cost more, as in `fits`.
+
 **fits** says whether two models fit the same values on a table, or one is nested in the other.
 
     $ out/formula fits 'income ~ aid + wave' 'income ~ aid*wave' examples/survey.csv --category wave
@@ -144,13 +167,19 @@ of memory.
 - If `compare` gives a verdict, its exit code is 0 when the responses and the terms are the same,
   and 1 when they aren't.
 
-**Proved of columns,** when `columns` succeeds without `--explain`:
+**Proved of columns,** when `columns` succeeds without `--explain` or `--drop-redundant`:
 - It prints a row of headings, then one row for each of the table's, in order, and nothing else.
   Below the header, it skips only the blank lines of a table that has several columns.
 - Each term has one column for each way to choose a level of each of its categories, and no others.
   A baseline is left out exactly when the same term without that category is in the model.
 - Each cell spells the exact product of its column's numbers and indicators, as the same row of the
   table gives them, and is in the same position as that column's heading. Nothing is rounded.
+
+**Proved of columns with `--drop-redundant`,** when it succeeds:
+- It prints the same rows, with just some of those columns, in order, and with the same headings and
+  exact values.
+- A column is left out exactly when it's redundant and has no category's baseline.
+- The printed columns reproduce every column that was left out.
 
 **Proved of each column that the model uses:**
 - An empty cell is refused. So is a mark for a missing value, in any mix of capitals, unless
@@ -183,7 +212,9 @@ shorter.
 - Trimming and composing a table's cells. The proofs take each cell as it is after that.
 - That a heading names the right variables and levels, and the order of terms and of columns.
 - That `fits` gives the same verdict and ranks for any baselines and any order of the rows.
-- Which numbers have too many places for `fits`, and that it refuses only what it should.
+- Which numbers have too many places for `fits` and `--drop-redundant`, and that they refuse just
+  what they should.
+- The line that lists what was left out.
 - All that `expand`, `compare`, `fits` and `--explain` print, and the warnings and error messages.
 
 Random formulas and tables are compared with separate plain models, and a rank test shows that
