@@ -156,7 +156,10 @@ memory runs out.
 ## How far you can trust it
 
 The proofs cover every input, in the runs that finish. They don't rule out a crash, or running out
-of memory.
+of memory. They also leave out these steps, so each rule below relies on tests for them:
+- Reading the command line, and passing on the file and the options that you gave.
+- Trimming each cell's spaces, and putting its accents in Unicode's composed form.
+- Passing each finished row of headings or numbers to the CSV writer.
 
 **Proved of formulas,** from the point where they've been parsed:
 - Terms with the same variables are equal, and a model's list of terms has each just once.
@@ -178,16 +181,18 @@ of memory.
 **Proved of columns with `--drop-redundant`,** when it succeeds:
 - It prints the same rows, with just some of those columns, in order, and with the same headings and
   exact values.
-- A column is left out exactly when it's redundant and has no category's baseline.
+- Only redundant columns are left out, and all of them are, except those with a category's baseline.
+  So a printed column may still be redundant.
 - The printed columns reproduce every column that was left out.
 
-**Proved of each column that the model uses:**
+**Proved of each of the table's columns that the model uses:**
 - An empty cell is refused. So is a mark for a missing value, in any mix of capitals, unless
   `--not-missing` or `--baseline` gives that very text for that very column.
-- A column that an option names is a category, and any other is numeric exactly when all of its
-  cells are numbers. In those others, a mix of numbers and words is refused, and so is a cell that's
-  recognized as an amount. Recognizing one is only tested.
-- Its cells are refused only for those reasons, or for lacking the chosen baseline.
+- A column that an option names is a category.
+- Any other is numeric exactly when all of its cells are numbers. It's refused if it mixes numbers
+  and words, or has an amount such as `1,200`. Recognizing an amount is only tested.
+- Its cells are refused only for those reasons, or for lacking the chosen baseline. `fits` and
+  `--drop-redundant` then add their limit of 400 places, which is only tested.
 - A category's levels are its cells' texts, each once, and a chosen baseline is the first. The rest
   are numbers in exact numeric order, and then words, given enough memory to compare any two.
 
@@ -196,25 +201,21 @@ of memory.
 - Its exit code is 0 if each model reproduces every column of the other, and 1 if not. Nothing is
   rounded or left to chance.
 - It finds a column redundant, or reproduced by the other model, exactly when it is, and it finds the
-  right rank of both. Turning those findings into the printed report is only tested.
+  right `rank of both`. Turning those findings into the printed report is only tested. That includes
+  each model's own rank, and the line that says which is nested in which.
 
 **Checked on every run:** a compact formula is read back and expanded before it's printed, and has
-to be the same model. It's also measured against the tidied original, which is printed if it's
-shorter.
+to be the same model. If your own formula is shorter once it's tidied, that's printed instead.
 
 **Only tested:**
 - Parsing a formula, including precedence and the meaning of `0`, and writing one back.
 - That the check of a compact formula passes, and that tidying doesn't lengthen the original.
-- Reading the command line, and which texts are amounts.
 - That a refused table gives exit code 2, and prints nothing to standard output.
-- That a column is given no baseline unless one was chosen for it.
-- That a well-formed table is accepted as a whole.
-- Trimming and composing a table's cells. The proofs take each cell as it is after that.
+- That the baseline is the first level in sorted order, if you don't choose one.
+- That `columns` and `fits` refuse nothing that they should accept.
 - That a heading names the right variables and levels, and the order of terms and of columns.
 - That `fits` gives the same verdict and ranks for any baselines and any order of the rows.
-- Which numbers have too many places for `fits` and `--drop-redundant`, and that they refuse just
-  what they should.
-- The line that lists what was left out.
+- The line that lists what `--drop-redundant` left out.
 - All that `expand`, `compare`, `fits` and `--explain` print, and the warnings and error messages.
 
 Random formulas and tables are compared with separate plain models, and a rank test shows that
