@@ -779,6 +779,36 @@ test "no other command takes --drop-redundant" with scenarios {
   })
 }
 
+fn warned(messages: [Text]) -> Text {
+  messages.map(message => "formula: warning: {message}\n").join("")
+}
+
+test "a mistyped removal is refused if there's a table to check it against" with scenarios {
+  with_tool(() => {
+    expect run_command("columns 'income ~ (aid + region)^2 - Region' survey.csv")
+      == refused("survey.csv: the table has no column called Region")
+  })
+}
+
+test "with no table, a mistyped removal gets a warning" with scenarios {
+  with_tool(() => {
+    expect run_command("compare 'y ~ b*a' 'y ~ a*b - a:B'") == CommandResult {
+      stdout: "The models are the same:\n  y ~ 1 + a + b + a:b\n",
+      stderr: warned(["B is removed but never added"]),
+    }
+  })
+}
+
+test "a stray name that the table has gets a warning, and its cells aren't checked" with scenarios {
+  input = "aid,region,wave\n10,north,1\n2.5,south,NA\n4,north,\n"
+  with_tool(() => {
+    expect run_command("columns 'y ~ aid + (region - wave)' -", input) == CommandResult {
+      stdout: "(Intercept),aid,region[south]\n1,10,0\n1,2.5,1\n1,4,0\n",
+      stderr: warned(["wave is removed but never added"]),
+    }
+  })
+}
+
 test "a bad table is refused before anything is printed" with scenarios {
   with_tool(() => {
     expect run_command("columns aid gone.csv") == refused("\"gone.csv\": no such file or folder")
