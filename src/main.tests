@@ -1,6 +1,8 @@
 // These tests run the real main on a simulated machine.
 import csv
+import random
 import server/scenarios { CommandResult, run_command, start_command, write_file }
+import ./samples
 
 const survey = """
   income,aid,region,wave
@@ -805,6 +807,48 @@ test "a stray name that the table has gets a warning, and its cells aren't check
     expect run_command("columns 'y ~ aid + (region - wave)' -", input) == CommandResult {
       stdout: "(Intercept),aid,region[south]\n1,10,0\n1,2.5,1\n1,4,0\n",
       stderr: warned(["wave is removed but never added"]),
+    }
+  })
+}
+
+// Each command that warns, with F and G in place of its formulas.
+const warning_commands: List<Text> = [
+  "compact F",
+  "compare F G",
+  "columns F -",
+  "columns F - --explain",
+  "columns F - --drop-redundant",
+  "fits F G -",
+]
+
+fn run_on(command: Str, formulas: [Text]) -> CommandResult {
+  line = command.replace("F", "'{formulas[0]}'").replace("G", "'{formulas[1]}'")
+  run_command(line, input: "a,b,c,d\np,p,1,2\np,q,3,5\n")
+}
+
+// The table lacks e, and it draws the warnings of one level, of an overlap and of too few rows.
+test "a formula gets the answer of its terms written out, and no stray name goes unmentioned" (
+  seed: u64,
+) with scenarios {
+  var rng = random.new(seed)
+  command = warning_commands[rng.below(warning_commands.size)]
+  spellings = List.filled_by(2, _ => samples.spelling(edit rng))
+  formulas = spellings.map(spelling => "y ~{spelling.text}")
+  given = spellings[..if command.contains("G") { 2 } else { 1 }]
+  stray = Set.of(given.flat_map(spelling => spelling.removed.difference(spelling.added).keys()))
+  warnings = warned(stray.keys().sorted().map(name => "{name} is removed but never added"))
+  with_tool(() => {
+    run = run_on(command, formulas)
+    plain = run_on(command, formulas.map(formula => read_formula(formula).1.text()))
+    if command.contains(" -") and stray.has("e") {
+      expect run == refused("standard input: the table has no column called e")
+    } else if plain.exit_code == 2 {
+      expect run == plain
+    } else if command == "compact F" {
+      expect run.exit_code == 0 and run.stderr == warnings
+      expect read_formula(run.stdout).1 == read_formula(plain.stdout).1
+    } else {
+      expect run == CommandResult { ..plain, stderr: warnings + plain.stderr }
     }
   })
 }

@@ -104,6 +104,42 @@ fn powered(edit rng: random.Rng, depth: Int) -> Sample {
   Sample { text: "{base.text}^{exponent}", masks }
 }
 
+// A formula's right side, with what was noted of its names as they were written.
+pub data Spelling { text: Text = "", added: Set<Text> = Set(), removed: Set<Text> = Set() }
+
+pub fn spelling(edit rng: random.Rng) -> Spelling {
+  var written = Spelling {}
+  written.add_sum(edit rng, false, 2)
+  written
+}
+
+fn Spelling.add_sum(edit self, edit rng: random.Rng, is_removed: Bool, depth: Int) {
+  for _ in 0..=rng.below(3) {
+    is_removal = rng.below(3) == 0
+    @text.add(if is_removal { " - " } else { " + " })
+    for star in 0..max(rng.below(4), 1) {
+      if star > 0 { @text.add("*") }
+      for colon in 0..max(rng.below(3), 1) {
+        if colon > 0 { @text.add(":") }
+        @add_power(edit rng, is_removed or is_removal, depth)
+      }
+    }
+  }
+}
+
+fn Spelling.add_power(edit self, edit rng: random.Rng, is_removed: Bool, depth: Int) {
+  if depth > 0 and rng.below(8) == 0 {
+    @text.add("(")
+    @add_sum(edit rng, is_removed, depth - 1)
+    @text.add(if rng.below(2) == 0 { ")^2" } else { ")" })
+    return
+  }
+
+  name = letters[rng.below(letters.size)]
+  @text.add(name)
+  if is_removed { @removed.add(name) } else { @added.add(name) }
+}
+
 fn pairs(xs: Set<Int>, ys: Set<Int>) -> Set<Int> {
   Set.of(xs.keys().flat_map(x => ys.map(y => x | y)))
 }
