@@ -21,6 +21,7 @@
 10. The verdict and the ranks of `fits` never depend on the baselines that I choose, or on the order
     of the rows.
 11. Leaving columns out loses nothing: the printed columns reproduce every column that was left out.
+12. A stray name never goes unmentioned in a run that succeeds. (`expand` shows it in its steps.)
 
 ## Other rules
 - Only the same term without that category covers a baseline, and the intercept covers that of a
@@ -36,7 +37,11 @@
 - Terms are listed from the simplest, then by name, and a term's variables by name. Names and levels
   are case-sensitive, and sort by character code. Levels that are numbers come first, in exact
   numeric order. Equal ones, such as `02` and `2`, are separate levels, and go by character code.
-- A removal inside parentheses affects only what's inside them. Removing an absent term is no error.
+- A removal inside parentheses affects only what's inside them. Removing an absent term is no error,
+  unless it has a stray name that the table lacks.
+- With two formulas, a name is stray if it's stray in either, even if the other adds it.
+- A missing column is reported for the options first, then the model, and then the stray names. A
+  stray name's heading may be repeated.
 - A formula is refused if its response is left in one of its terms.
 - A formula with no response is a different model from one that has a response.
 - Parentheses nest at most 500 deep, so that a formula can't overflow the stack.

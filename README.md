@@ -148,6 +148,11 @@ it quietly with 141.
 
 `^` binds tightest, then `:`, then `*`, then `+` and `-`. There are no functions such as `log(x)`.
 
+A name is *stray* if it isn't the response, and its formula has it only within what a `-` removes, as
+with `c` in `a*b - a:c` or `a + (b - c)`. That's usually a typo, so `columns` and `fits` refuse a
+stray name that the table lacks. If the table has it, its cells aren't checked, and they warn that it
+`is removed but never added`. `compare` and `compact` always give that warning.
+
 A model's size has no limit. Each `*` can double the number of terms, and all of them are held in
 memory: half a million take about 5 seconds and 1 GB to expand, and several times as long to compact.
 21 variables joined by `*` take about 30 seconds and 4.5 GB, and each one more doubles that, until

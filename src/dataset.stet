@@ -217,7 +217,8 @@ spec fn is_written_as(text: Text, written: Text) -> Bool {
   cleaned(written) returns _ and cleaned(written) == text
 }
 
-pub fn read(text: Str, names: [Text], choices: Choices) -> Dataset {
+// The table has to have a column for each `stray` name too, but those aren't read.
+pub fn read(text: Str, names: [Text], choices: Choices, stray: [Text] = []) -> Dataset {
   claim if succeeds { result.is_read_from(text, names) }
 
   // Each choice reaches the column that it names.
@@ -239,6 +240,7 @@ pub fn read(text: Str, names: [Text], choices: Choices) -> Dataset {
   named_levels = choices.named_levels()
   for name in categories { _ = position_of(name, header) }
   positions = names.map(name => position_of(name, header))
+  if stray.first_where(name => not header.has(name)) is some(name) { fail Problem.no_column(name) }
 
   prove every at in 0..names.size { has_cell(rows_of(text)[0], positions[at], names[at]) }
   (lines, columns) = read_columns(edit reader, header.size, positions)

@@ -160,6 +160,12 @@ test "a table without the data is refused" {
   }
 }
 
+test "a stray name needs a column, which is checked after the model's and before any cell" {
+  expect read("x,w,w\n1,NA,\n", ["x"], Choices {}, ["w"]).variables.keys() == ["x"]
+  expect read("x\nNA\n", ["x"], Choices {}, ["w"]) fails Problem.no_column("w")
+  expect read("z\n1\n", ["x"], Choices {}, ["w"]) fails Problem.no_column("x")
+}
+
 test "a damaged table never causes a panic" (position: u16, new_char: Char) {
   var chars = "x,w\n1.5e2,\"a,b\"\n-3,c\n".char_list()
   chars[position % chars.size] = new_char

@@ -16,6 +16,7 @@ import ./meaning
 import ./model { Model }
 import ./parser
 import ./redundancy
+import ./slips
 import ./syntax { Formula }
 import ./term { Term }
 
@@ -116,7 +117,12 @@ fn source_name(file: cli.FileOrDash) -> Text {
   if file.file() is none { "standard input" } else { file.text() }
 }
 
-fn read_table(file: cli.FileOrDash, names: [Text], options: TableOptions) -> Dataset {
+fn read_table(
+  file: cli.FileOrDash,
+  names: [Text],
+  options: TableOptions,
+  formulas: [Formula],
+) -> Dataset {
   claim if succeeds {
     any io.Reader.read_all returned contents { result.is_read_from(contents, names) }
   }
@@ -125,7 +131,7 @@ fn read_table(file: cli.FileOrDash, names: [Text], options: TableOptions) -> Dat
   bytes = io.reader_or_stdin(file.path()).read_all() catch e { fail Refusal { message: "{e}" } }
   source = source_name(file)
   text = bytes.utf8() else fail Refusal { message: "{source}: the table isn't UTF-8" }
-  dataset.read(text, names, choices) catch e {
+  dataset.read(text, names, choices, slips.stray_names(formulas)) catch e {
     fail Refusal {
       message: match e {
         dataset.Problem(problem) => "{source}: {problem.message()}"
@@ -148,6 +154,11 @@ fn check_places(sheet: Dataset, file: cli.FileOrDash) {
   sheet.check_places(fits.most_places) catch problem {
     fail Refusal { message: "{source_name(file)}: {problem.message()}" }
   }
+}
+
+// Call this once nothing more can be refused, and before any other warning.
+fn warn_of_slips(formulas: [Formula]) {
+  for warning in slips.warnings(formulas) { io.print_error("formula: warning: {warning}") }
 }
 
 fn print_warnings(terms: Set<Term>, blocks: [Block], sheet: Dataset) {
@@ -199,7 +210,7 @@ fn run_columns(formula_text: Str, file: cli.FileOrDash, options: TableOptions, e
   // All that's printed is the columns of this formula, over the table that was read.
   claim if succeeds and not explains {
     any read_formula(text) returned (_, given) {
-      text == formula_text and any read_table(_, names, _) returned loaded {
+      text == formula_text and any read_table(_, names, _, _) returned loaded {
         names == design.variable_names(given.terms) and any design.blocks returned found {
           design.are_blocks_of(found, given.terms, loaded)
             and io.printed() == columns_text(found, loaded)
@@ -208,9 +219,10 @@ fn run_columns(formula_text: Str, file: cli.FileOrDash, options: TableOptions, e
     }
   }
 
-  (_, expanded) = read_formula(formula_text)
-  sheet = read_table(file, design.variable_names(expanded.terms), options)
+  (formula, expanded) = read_formula(formula_text)
+  sheet = read_table(file, design.variable_names(expanded.terms), options, [formula])
   blocks = blocks_of(expanded, sheet)
+  warn_of_slips([formula])
   print_warnings(expanded.terms, blocks, sheet)
 
   if explains {
@@ -224,7 +236,7 @@ fn run_reduced_columns(formula_text: Str, file: cli.FileOrDash, options: TableOp
   // All that's printed is what remains of this formula's columns, over the table that was read.
   claim if succeeds {
     any read_formula(text) returned (_, given) {
-      text == formula_text and any read_table(_, names, chosen) returned loaded {
+      text == formula_text and any read_table(_, names, chosen, _) returned loaded {
         names == design.variable_names(given.terms)
           and chosen == options
           and any redundancy.reduce(all, _) returned reduced {
@@ -237,8 +249,8 @@ fn run_reduced_columns(formula_text: Str, file: cli.FileOrDash, options: TableOp
     }
   }
 
-  (_, expanded) = read_formula(formula_text)
-  sheet = read_table(file, design.variable_names(expanded.terms), options)
+  (formula, expanded) = read_formula(formula_text)
+  sheet = read_table(file, design.variable_names(expanded.terms), options, [formula])
   blocks = blocks_of(expanded, sheet)
   check_places(sheet, file)
 
@@ -247,6 +259,7 @@ fn run_reduced_columns(formula_text: Str, file: cli.FileOrDash, options: TableOp
     fail Refusal { message: "the model has no columns left, since each is all zeros" }
   }
 
+  warn_of_slips([formula])
   print_warnings(expanded.terms, reduction.blocks, sheet)
   list_headings(
     "warning: redundant, but kept as a baseline that no simpler term covers",
@@ -258,8 +271,9 @@ fn run_reduced_columns(formula_text: Str, file: cli.FileOrDash, options: TableOp
 
 // Returns the exit code.
 fn run_compare(first_text: Str, second_text: Str) -> u8 {
-  (_, first) = read_formula(first_text)
-  (_, second) = read_formula(second_text)
+  (first_formula, first) = read_formula(first_text)
+  (second_formula, second) = read_formula(second_text)
+  warn_of_slips([first_formula, second_formula])
   comparison = compare.compare(first, second)
   print(comparison.report(first, second))
   if comparison.is_same() { 0 } else { different_code }
@@ -274,7 +288,7 @@ fn run_fits(first_text: Str, second_text: Str, file: cli.FileOrDash, options: Ta
       text == first_text and any read_formula(other_text) returned (_, other) {
         other_text == second_text
           and one.response == other.response
-          and any read_table(_, names, chosen) returned loaded {
+          and any read_table(_, names, chosen, _) returned loaded {
             names == design.variable_names(one.terms.union(other.terms))
               and chosen == options
               and any fits.fit(ones, others, _) returned _ {
@@ -287,16 +301,19 @@ fn run_fits(first_text: Str, second_text: Str, file: cli.FileOrDash, options: Ta
     }
   }
 
-  (_, first) = read_formula(first_text)
-  (_, second) = read_formula(second_text)
+  (first_formula, first) = read_formula(first_text)
+  (second_formula, second) = read_formula(second_text)
   if first.response != second.response {
     fail Refusal { message: "the responses differ: {compare.responses_text(first, second)}" }
   }
 
-  sheet = read_table(file, design.variable_names(first.terms.union(second.terms)), options)
+  formulas = [first_formula, second_formula]
+  sheet =
+    read_table(file, design.variable_names(first.terms.union(second.terms)), options, formulas)
   (first_blocks, second_blocks) = (blocks_of(first, sheet), blocks_of(second, sheet))
   check_places(sheet, file)
 
+  warn_of_slips(formulas)
   fit = fits.fit(first_blocks, second_blocks, sheet)
   if fit.has_too_few_rows() {
     io.print_error(
@@ -350,6 +367,9 @@ fn run(command: Command) -> u8 {
     }
   }
 
+  // No command but `expand`, which shows what each step did, succeeds without looking for slips.
+  claim if succeeds and command is not :expand(_) { warn_of_slips returned _ }
+
   match command {
     :expand(text) => {
       (formula, expanded) = read_formula(text)
@@ -358,6 +378,7 @@ fn run(command: Command) -> u8 {
     :compare(first_text, second_text) => return run_compare(first_text, second_text)
     :compact(text) => {
       (formula, expanded) = read_formula(text)
+      warn_of_slips([formula])
       print("{compact.compact(formula, expanded)}\n")
     }
     :columns(text, file, options, output) if output.drop_redundant => {
