@@ -853,6 +853,34 @@ test "a formula gets the answer of its terms written out, and no stray name goes
   })
 }
 
+fn refused_repeat(line: Int) -> CommandResult {
+  refused(
+    "standard input: line {line} repeats the header. Delete it, or if it's data, rename a heading"
+  )
+}
+
+test "a survey that's joined to itself is refused" with scenarios {
+  command = each("columns 'income ~ region' -", "fits 'income ~ aid' 'income ~ aid + region' -")
+  with_tool(() => {
+    expect run_command(command, input: "{survey}\n{survey}\n") == refused_repeat(5)
+  })
+}
+
+test "a header is repeated in spite of a byte-order mark and spaces" with scenarios {
+  input = "\u{feff}region,wave\r\nnorth,1\r\nsouth,1\r\n\u{feff}region, wave\r\nnorth,2\r\n"
+  with_tool(() => {
+    expect run_command("columns 'y ~ region + wave' - --category wave", input) == refused_repeat(4)
+  })
+}
+
+test "a row with only some of the headings in it is data" with scenarios {
+  input = "treated,village\ntreated,Abu\ncontrol,village\ntreated,Cam\n"
+  with_tool(() => {
+    expect run_command("columns 'y ~ treated' -", input)
+      == printed("(Intercept),treated[treated]\n1,1\n1,0\n1,1")
+  })
+}
+
 test "a bad table is refused before anything is printed" with scenarios {
   with_tool(() => {
     expect run_command("columns aid gone.csv") == refused("\"gone.csv\": no such file or folder")
