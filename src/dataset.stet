@@ -173,6 +173,16 @@ spec fn Variable.is_column(self, name: Text, rows: [List<List<u8>>]) -> Bool {
   }
 }
 
+// Whether each of the row's cells is the header's, with or without a byte-order mark at its start.
+spec fn is_repeat(row: [List<u8>], header: [List<u8>]) -> Bool {
+  row.size == header.size and every at in 0..row.size {
+    any text: Text {
+      has_cell(header, at, text)
+        and (has_cell(row, at, text) or has_cell([csv.without_bom(row[at], at == 0)], 0, text))
+    }
+  }
+}
+
 // Whether the dataset has each of the table's rows, and each of these columns.
 pub spec fn Dataset.is_read_from(self, text: [u8], names: [Text]) -> Bool {
   @row_count == rows_of(text).size - 1 and every name in names {
@@ -220,6 +230,11 @@ spec fn is_written_as(text: Text, written: Text) -> Bool {
 // The table has to have a column for each `stray` name too, but those aren't read.
 pub fn read(text: Str, names: [Text], choices: Choices, stray: [Text] = []) -> Dataset {
   claim if succeeds { result.is_read_from(text, names) }
+
+  // A row that repeats the header is never counted as data.
+  claim if succeeds {
+    every at in 1..=result.row_count { not is_repeat(rows_of(text)[at], rows_of(text)[0]) }
+  }
 
   // Each choice reaches the column that it names.
   claim if succeeds {

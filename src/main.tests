@@ -881,6 +881,41 @@ test "a row with only some of the headings in it is data" with scenarios {
   })
 }
 
+// Each list has the ways to write one heading.
+const headings_as_written: List<List<Text>> = [
+  ["a", " a\u{a0}", `"a"`],
+  ["Per\u{fa}", "Peru\u{301}", "\" Per\u{fa}\""],
+  ["7", "7 ", `"7"`],
+]
+
+fn written_header(edit rng: random.Rng, width: Int) -> Text {
+  mark = if rng.below(2) == 0 { "\u{feff}" } else { "" }
+  mark + headings_as_written[..width].map(ways => ways[rng.below(ways.size)]).join(",")
+}
+
+test "however tables are joined, the first repeat of the header is what's refused" (seed: u64)
+    with scenarios {
+  var rng = random.new(seed)
+  width = 1 + rng.below(3)
+  ending = if rng.below(2) == 0 { "\n" } else { "\r\n" }
+  cells: List<Text> = ["north", "south", "1", "", "NA", "$5", "1e400", "\"x\ny\"", "too,many"]
+  parts = List.filled_by(2 + rng.below(2), _ => {
+    var part = written_header(edit rng, width) + ending
+    for _ in 0..rng.below(3) {
+      part.add(List.filled_by(width, _ => cells[rng.below(cells.size)]).join(",") + ending)
+    }
+
+    part
+  })
+
+  command = ["columns a", "columns 1", "columns a --drop-redundant", "fits a 1"][rng.below(4)]
+  option = ["", "--category a", "--baseline a=a", "--not-missing a=a"][rng.below(4)]
+  with_tool(() => {
+    expect run_command("{command} - {option}", input: parts.join(""))
+      == refused_repeat(parts[0].count("\n") + 1)
+  })
+}
+
 test "a bad table is refused before anything is printed" with scenarios {
   with_tool(() => {
     expect run_command("columns aid gone.csv") == refused("\"gone.csv\": no such file or folder")
