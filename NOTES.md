@@ -22,6 +22,7 @@
     of the rows.
 11. Leaving columns out loses nothing: the printed columns reproduce every column that was left out.
 12. A stray name never goes unmentioned in a run that succeeds. (`expand` shows it in its steps.)
+13. A row that repeats the header is never counted as data.
 
 ## Other rules
 - Only the same term without that category covers a baseline, and the intercept covers that of a
@@ -52,6 +53,8 @@
   control character or a direction mark, so a heading with one has to be renamed to be used.
 - A table is UTF-8 with commas. A line that's blank, or just `""`, is skipped, except below the
   header of a table with one column, where it's an empty cell, even at the end.
+- A repeated header is reported after a missing column, and ahead of any fault in the cells, including
+  an earlier row of the wrong length. Only an earlier fault in the quotes or line endings hides it.
 - Only the cells of the model's variables are checked. A repeated heading is refused only if the
   model or an option names it.
 - The marks for a missing value are `NA`, `N/A`, `#N/A`, `NaN`, `NULL` and `.`, in any mix of

@@ -53,6 +53,10 @@ order is its baseline. `--category wave` makes numeric codes a category, and `--
 chooses a baseline. An option may put a name in backticks, and `--baseline` and `--not-missing` have
 to if there's an `=` in it.
 
+A later row whose cells all equal the header's is refused with its line number, whatever the options,
+since joining two files leaves one. Spaces around a cell don't count, and nor does a byte-order mark
+at the start of the row. If such a row is real, you have to rename a heading.
+
 In the model's variables, these are refused with their line number:
 - An empty cell, whatever the options. If the table has only one column, a blank line is an empty cell.
 - A mark for a missing value: `NA`, `N/A`, `#N/A`, `NaN`, `NULL` or `.`, in any mix of capitals. If
@@ -189,6 +193,8 @@ of memory. They also leave out these steps, so each rule below relies on tests f
 - Only redundant columns are left out, and all of them are, except those with a category's baseline.
   So a printed column may still be redundant.
 - The printed columns reproduce every column that was left out.
+
+**Proved of the table,** when it's accepted: no later row repeats the header.
 
 **Proved of each of the table's columns that the model uses:**
 - An empty cell is refused. So is a mark for a missing value, in any mix of capitals, unless

@@ -5,6 +5,8 @@ import ./level_order
 import ./number { Number }
 import ./syntax { cleaned, name_text }
 
+part proofs/dataset
+
 pub type Dataset {
   pub readonly row_count: Size,
   pub readonly variables: Map<Text, Variable>,
@@ -61,6 +63,7 @@ pub data Choices {
 
 pub type Problem =
   | no_rows
+  | repeated_header(line: Int)
   | no_column(name: Text)
   | two_columns(name: Text)
   | two_baselines(name: Text)
@@ -75,6 +78,8 @@ pub data Cell { line: Int, text: Text }
 pub fn Problem.message(self) -> Text {
   match self {
     :no_rows => "the table has no rows of data"
+    :repeated_header(line) =>
+      "line {line} repeats the header. Delete it, or if it's data, rename a heading"
     :no_column(name) => "the table has no column called {name_text(name)}"
     :two_columns(name) => "the table has more than one column called {name_text(name)}"
     :two_baselines(name) => "{name_text(name)} is given more than one baseline"
@@ -258,8 +263,19 @@ pub fn read(text: Str, names: [Text], choices: Choices, stray: [Text] = []) -> D
   if stray.first_where(name => not header.has(name)) is some(name) { fail Problem.no_column(name) }
 
   prove every at in 0..names.size { has_cell(rows_of(text)[0], positions[at], names[at]) }
-  (lines, columns) = read_columns(edit reader, header.size, positions)
+  (lines, columns) = read_columns(edit reader, header, positions) catch csv.ParseError(mistake) {
+    if line_of_repeat(text, header) is some(line) { fail Problem.repeated_header(line) }
+    fail mistake
+  }
+
   row_count = lines.size
+  prove every at in 1..=row_count { not is_repeat(rows_of(text)[at], rows_of(text)[0]) } by {
+    prove not has_headings(rows_of(text)[1..][at - 1], header)
+    if is_repeat(rows_of(text)[at], rows_of(text)[0]) {
+      repeat_has_headings(rows_of(text)[at], rows_of(text)[0], header)
+    }
+  }
+
   if row_count == 0 { fail Problem.no_rows }
 
   var variables = Map<Text, Variable>()
@@ -329,6 +345,7 @@ fn read_header(edit reader: csv.Reader) -> List<Text> {
   claim if succeeds {
     rows = header_and_rows((old reader).remaining())
     rows.size > 0
+      and rows[0].size == result.size
       and rows[1..] == rows_below(result.size, reader.remaining())
       and every at in 0..result.size { has_cell(rows[0], at, result[at]) }
   }
@@ -342,33 +359,66 @@ fn read_header(edit reader: csv.Reader) -> List<Text> {
   fail Problem.no_rows
 }
 
+fn repeats_header(row: [Text], header: [Text]) -> Bool {
+  row.size == header.size
+    and row.size > 0
+    and (cleaned(row[0]) == header[0] or cleaned(row[0].trim_prefix("\u{feff}")) == header[0])
+    and every at in 1..row.size { cleaned(row[at]) == header[at] }
+}
+
+// Searches a table that couldn't be read, as far as its quotes make sense. A row of the wrong
+// length may have come first, or the repeat may itself be the fault: the csv library refuses a
+// quote after a byte-order mark.
+fn line_of_repeat(text: Str, header: [Text]) -> Int? {
+  unmarked = text.trim_prefix("\u{feff}").replace("\n\u{feff}\"", "\n\"")
+  var reader = csv.reader_with_blank_lines(unmarked, ',')
+  {
+    _ = read_header(edit reader)
+    while reader.next() {
+      if repeats_header(reader.row, header) { return reader.line }
+    }
+  } catch _ {}
+
+  none
+}
+
 // Returns the line of each row that was left to read, and their cells at each of the positions.
 fn read_columns(
   edit reader: csv.Reader,
-  width: Int,
+  header: [Text],
   positions: [Int],
 ) -> (List<Int>, List<List<Cell>>) {
+  spec rows = rows_below(header.size, (old reader).remaining())
+
   proved require reader.separator_byte() == ',' and reader.is_exact()
   claim if succeeds {
-    result.0.size == rows_below(width, (old reader).remaining()).size
+    result.0.size == rows.size and are_columns(result.1, positions, rows)
   }
 
   claim if succeeds {
-    are_columns(result.1, positions, rows_below(width, (old reader).remaining()))
+    every row in rows { not has_headings(row, header) }
   }
 
-  spec rows = rows_below(width, reader.remaining())
+  width = header.size
   var columns = List.filled(positions.size, List<Cell>()), lines = List<Int>()
   while reader.next() {
     // The columns have the rows that have been read, and the reader has the rest.
     invariant lines.size <= rows.size
       and rows[lines.size..] == rows_below(width, reader.remaining())
       and are_columns(columns, positions, rows[..lines.size])
+    invariant every row in rows[..lines.size] { not has_headings(row, header) }
 
     // With just one column, a blank line is how a spreadsheet writes an empty cell.
     if reader.row is [""] and width > 1 { continue }
     if reader.row.size != width {
       fail csv.ParseError { line: reader.line, kind: :wrong_cell_count }
+    }
+
+    if repeats_header(reader.row, header) { fail Problem.repeated_header(reader.line) }
+    prove not has_headings(rows[lines.size], header) by {
+      if has_headings(rows[lines.size], header) {
+        headings_as_read(rows[lines.size], reader.row, header)
+      }
     }
 
     for at, position in positions {

@@ -160,6 +160,17 @@ test "a table without the data is refused" {
   }
 }
 
+test "a row that only resembles the header is data" {
+  expect described("w,x\n{each("W", "x", "w\u{feff}", " \u{feff}w")},x\n") == "x [0]"
+  expect described("w,x\nw,\u{feff}x\n") == "\u{feff}x [0]"
+}
+
+test "a repeated header is refused after a missing column, or a quote that spoils the rest" {
+  expect described("w\nw\n") == "the table has no column called x"
+  expect described("x\n1\"\nx\n") fails csv.ParseError { kind: :bare_quote, line: 2 }
+  expect described("x\n\u{feff}\"w\"\n") fails csv.ParseError { kind: :bare_quote, line: 2 }
+}
+
 test "a stray name needs a column, which is checked after the model's and before any cell" {
   expect read("x,w,w\n1,NA,\n", ["x"], Choices {}, ["w"]).variables.keys() == ["x"]
   expect read("x\nNA\n", ["x"], Choices {}, ["w"]) fails Problem.no_column("w")
