@@ -811,6 +811,37 @@ test "a stray name that the table has gets a warning, and its cells aren't check
   })
 }
 
+fn lost_square(name: Str) -> Text {
+  "{name} combined with itself is just {name}. To square it, give its square a column"
+}
+
+test "fits warns that a name's power is no square, and answers as before" with scenarios {
+  with_tool(() => {
+    expect run_command("fits 'income ~ aid + aid^2' 'income ~ aid' survey.csv") == CommandResult {
+      stderr: warned([lost_square("aid")]),
+      stdout: """
+        On this table, the models fit the same values:
+          rows                     3
+          rank of the first        2 of 2
+          rank of the second       2 of 2
+          rank of both             2
+          redundant in the first   nothing
+          redundant in the second  nothing
+          only the first fits      nothing
+          only the second fits     nothing
+
+        """,
+    }
+  })
+}
+
+test "compact warns of a name that's combined with itself" with scenarios {
+  with_tool(() => {
+    expect run_command("compact 'y ~ aid:region:aid'")
+      == CommandResult { stdout: "y ~ aid:region\n", stderr: warned([lost_square("aid")]) }
+  })
+}
+
 // Each command that warns, with F and G in place of its formulas.
 const warning_commands: List<Text> = [
   "compact F",
