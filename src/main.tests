@@ -858,16 +858,17 @@ fn run_on(command: Str, formulas: [Text]) -> CommandResult {
 }
 
 // The table lacks e, and it draws the warnings of one level, of an overlap and of too few rows.
-test "a formula gets the answer of its terms written out, and no stray name goes unmentioned" (
-  seed: u64,
-) with scenarios {
+test "a formula gets the answer of its terms written out, after a warning of each slip" (seed: u64)
+    with scenarios {
   var rng = random.new(seed)
   command = warning_commands[rng.below(warning_commands.size)]
   spellings = List.filled_by(2, _ => samples.spelling(edit rng))
   formulas = spellings.map(spelling => "y ~{spelling.text}")
   given = spellings[..if command.contains("G") { 2 } else { 1 }]
   stray = Set.of(given.flat_map(spelling => spelling.removed.difference(spelling.added).keys()))
+  squared = Set.of(given.flat_map(spelling => spelling.squared.keys()))
   warnings = warned(stray.keys().sorted().map(name => "{name} is removed but never added"))
+    + warned(squared.keys().sorted().map(name => lost_square(name)))
   with_tool(() => {
     run = run_on(command, formulas)
     plain = run_on(command, formulas.map(formula => read_formula(formula).1.text()))

@@ -105,39 +105,74 @@ fn powered(edit rng: random.Rng, depth: Int) -> Sample {
 }
 
 // A formula's right side, with what was noted of its names as they were written.
-pub data Spelling { text: Text = "", added: Set<Text> = Set(), removed: Set<Text> = Set() }
+pub data Spelling {
+  text: Text = "",
+  added: Set<Text> = Set(),
+  removed: Set<Text> = Set(),
+  squared: Set<Text> = Set(),
+}
 
 pub fn spelling(edit rng: random.Rng) -> Spelling {
   var written = Spelling {}
-  written.add_sum(edit rng, false, 2)
+  _ = written.add_sum(edit rng, false, 2)
   written
 }
 
-fn Spelling.add_sum(edit self, edit rng: random.Rng, is_removed: Bool, depth: Int) {
-  for _ in 0..=rng.below(3) {
+// This and the next two return the name that they wrote, if it stands alone.
+fn Spelling.add_sum(edit self, edit rng: random.Rng, is_removed: Bool, depth: Int) -> Text? {
+  count = 1 + rng.below(3)
+  var lone: Text? = none
+  for _ in 0..count {
     is_removal = rng.below(3) == 0
     @text.add(if is_removal { " - " } else { " + " })
-    for star in 0..max(rng.below(4), 1) {
-      if star > 0 { @text.add("*") }
-      for colon in 0..max(rng.below(3), 1) {
-        if colon > 0 { @text.add(":") }
-        @add_power(edit rng, is_removed or is_removal, depth)
-      }
-    }
+    name = @add_run(edit rng, "*", is_removed or is_removal, depth)
+    if count == 1 and not is_removal { lone = name }
   }
+
+  lone
 }
 
-fn Spelling.add_power(edit self, edit rng: random.Rng, is_removed: Bool, depth: Int) {
-  if depth > 0 and rng.below(8) == 0 {
-    @text.add("(")
-    @add_sum(edit rng, is_removed, depth - 1)
-    @text.add(if rng.below(2) == 0 { ")^2" } else { ")" })
-    return
+fn Spelling.add_run(
+  edit self,
+  edit rng: random.Rng,
+  symbol: Str,
+  is_removed: Bool,
+  depth: Int,
+) -> Text? {
+  var names = List<Text?>()
+  for at in 0..max(rng.below(4), 1) {
+    if at > 0 { @text.add(symbol) }
+    lone = if symbol == "*" {
+      @add_run(edit rng, ":", is_removed, depth)
+    } else {
+      @add_power(edit rng, is_removed, depth)
+    }
+
+    if lone is some(name) and names.has(lone) { @squared.add(name) }
+    names.push(lone)
   }
 
-  name = letters[rng.below(letters.size)]
-  @text.add(name)
-  if is_removed { @removed.add(name) } else { @added.add(name) }
+  if names.size == 1 { names[0] } else { none }
+}
+
+fn Spelling.add_power(edit self, edit rng: random.Rng, is_removed: Bool, depth: Int) -> Text? {
+  var lone: Text? = none
+  if depth > 0 and rng.below(8) == 0 {
+    @text.add("(")
+    lone = @add_sum(edit rng, is_removed, depth - 1)
+    @text.add(")")
+  } else {
+    name = letters[rng.below(letters.size)]
+    @text.add(name)
+    if is_removed { @removed.add(name) } else { @added.add(name) }
+    lone = name
+  }
+
+  if rng.below(if lone is none { 2 } else { 12 }) > 0 { return lone }
+
+  @text.add("^{1 + rng.below(3)}")
+  if lone is some(name) { @squared.add(name) }
+  none
 }
 
 fn pairs(xs: Set<Int>, ys: Set<Int>) -> Set<Int> {
