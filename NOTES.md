@@ -40,6 +40,8 @@
   numeric order. Equal ones, such as `02` and `2`, are separate levels, and go by character code.
 - A removal inside parentheses affects only what's inside them. Removing an absent term is no error,
   unless it has a stray name that the table lacks.
+- The warning of a lost square is given for any power, even `a^1`, and within a removal too. A name
+  is still alone in `(a)`, but parentheses end a run, so `(a:b):a` gets none.
 - With two formulas, a name is stray if it's stray in either, even if the other adds it.
 - A missing column is reported for the options first, then the model, and then the stray names. A
   stray name's heading may be repeated.
@@ -75,8 +77,8 @@
 - `columns` warns on standard error of a category with one level, and of the first two terms whose
   columns overlap whatever the data. It looks for columns that are dependent only in this table just
   with `--drop-redundant`.
-- `fits` gives neither of those warnings. Its only one is `too few rows`, once, if either model's own
-  rank is the number of rows. The rank of both doesn't count for that.
+- `fits` gives neither of those warnings. Its only one about the table is `too few rows`, once, if
+  either model's own rank is the number of rows. The rank of both doesn't count for that.
 - `fits` checks the formulas, then their responses, then the table as `columns` does, and last the
   400 places. That message is about the first such cell of the first such variable, by name.
 - The 400 places go by a cell's value, so `0e999` and `1000e-403` pass. They don't limit a product,

@@ -157,6 +157,13 @@ with `c` in `a*b - a:c` or `a + (b - c)`. That's usually a typo, so `columns` an
 stray name that the table lacks. If the table has it, its cells aren't checked, and they warn that it
 `is removed but never added`. `compare` and `compact` always give that warning.
 
+A variable combined with itself is just that variable, so `aid^2` and `aid:aid` are no squares. Give
+the square a column of its own. Those four commands warn if a lone name is raised by `^`, or stands
+alone twice in one run of `:` or of `*`, as in `aid:region:aid`.
+
+Both warnings go to standard error once for each name, in order of name, with the stray names first
+and ahead of any other warning. A refused run has neither.
+
 A model's size has no limit. Each `*` can double the number of terms, and all of them are held in
 memory: half a million take about 5 seconds and 1 GB to expand, and several times as long to compact.
 21 variables joined by `*` take about 30 seconds and 4.5 GB, and each one more doubles that, until
