@@ -1,11 +1,7 @@
 # Notes
 
 ## Open questions about the spec
-- May `--drop-redundant` leave out a baseline's column that no simpler term covers? Its ticket leaves
-  out the redundant columns, but doesn't mention rule 3, which is from SPEC.md. They clash on
-  `y ~ region + region:sex` with no men in the north, where `region[north]:sex[m]` is all zeros, and
-  on `y ~ a:b + a:c` with any categories. For now rule 3 holds: the column is printed, with a
-  warning, so that fit still has no unique answer. Leaving it out would lose nothing.
+None.
 
 ## Rules that must always hold
 1. A combined term is the same whatever the order of its variables, and it appears only once.
@@ -86,6 +82,8 @@
 - Rule 10 is about which level is the baseline. Naming a column of numbers with `--baseline` still
   makes it a category, which is another model. The lists of redundant columns and of terms that only
   one model fits go by the columns, so they can change with a baseline.
+- Rule 3 holds for `--drop-redundant` too. It keeps a baseline's column that no simpler term covers,
+  with its warning, even if the column is redundant.
 - For `--drop-redundant`, a baseline's column is one with the baseline of any of its categories. One
   warning lists those that are redundant, and they aren't listed as left out.
 - With `--drop-redundant`, the warning of an overlap goes by the columns that are printed. Warnings

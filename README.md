@@ -66,6 +66,10 @@ In the model's variables, these are refused with their line number:
 - An amount such as `1,200`, `$5` or `12%`, or a mix of numbers and words, unless an option names the
   column. Write plain numbers, or use `--category` if `10%` is the name of a group.
 
+An amount has only digits, a leading sign, spaces, currency symbols, `.`, `,`, `'`, `%` and Arabic's
+forms of those. Any other text, such as `<NA>`, `..` or `KES 1200`, is a word. So it can become a
+level, and even the baseline, which no heading may show. `--explain` shows every level.
+
 `--explain` says where the columns come from:
 
     $ out/formula columns 'wave + aid:region' examples/survey.csv --category wave --explain
