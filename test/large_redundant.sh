@@ -1,0 +1,51 @@
+#!/bin/sh
+# Runs columns --drop-redundant, in the built program $PROGRAM, on wide models of ordinary tables.
+# Each may take ten seconds of processor time, which a busy machine doesn't use up sooner.
+set -eu
+
+# Takes a formula for table.csv, and how many of its columns should remain.
+expect_kept() {
+  (ulimit -t 10; exec "$PROGRAM" columns "$1" table.csv --drop-redundant) > out 2> err \
+    || { echo "$table: failed with $?: $(cut -c-200 err)"; exit 1; }
+  kept=$(awk -F, '{ print NF; exit }' out)
+  [ "$kept" = "$2" ] || { echo "$table: expected $2 columns, but got $kept"; exit 1; }
+}
+
+# Takes a seed, the rows, each category's levels, and how many times to draw each, keeping the least.
+categories() {
+  table="categories $*"
+  awk -v seed="$1" -v rows="$2" -v counts="$3" -v draws="$4" '
+  function below(n) { seed = seed * 48271 % 2147483647; return seed % n }
+  BEGIN {
+    split(counts, levels)
+    print "region,sex,age,edu,job"
+    for (row = 0; row < rows; row++) for (at = 1; at <= 5; at++) {
+      least = levels[at]
+      for (draw = 0; draw < draws; draw++) if ((level = below(levels[at])) < least) least = level
+      printf "%s%d%s", substr("rsaej", at, 1), least, at < 5 ? "," : "\n"
+    }
+  }' > table.csv
+}
+
+# Takes a seed, and a statement that may change the cents x[1] to x[30] in each of 2,000 rows.
+amounts() {
+  table="amounts $*"
+  awk -v seed="$1" 'BEGIN {
+    for (at = 1; at <= 30; at++) printf "x%d%s", at, at < 30 ? "," : "\n"
+    for (row = 0; row < 2000; row++) {
+      for (at = 1; at <= 30; at++) x[at] = (seed = seed * 48271 % 2147483647) % 1000000
+      '"$2"'
+      for (at = 1; at <= 30; at++) printf "%.2f%s", x[at] / 100, at < 30 ? "," : "\n"
+    }
+  }' > table.csv
+}
+
+crossed='region*sex*age*edu*job'
+pairs="y ~ ($(seq -s + -f x%g 25))^2"
+
+categories 1 3000 '8 2 6 5 7' 1
+expect_kept "$crossed" 1982
+
+amounts 1 ''
+expect_kept "$pairs" 326
+"$PROGRAM" columns "$pairs" table.csv | cmp - out
