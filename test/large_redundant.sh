@@ -49,3 +49,37 @@ expect_kept "$crossed" 1982
 amounts 1 ''
 expect_kept "$pairs" 326
 "$PROGRAM" columns "$pairs" table.csv | cmp - out
+
+# Fully crossed categories keep a column for each combination that occurs, however those are spread.
+for shape in '3000 8,2,6,5,7 2' '1500 8,2,6,5,7 1' '1200 8,2,6,5,7 1' '3000 5,5,5,5,5 1' \
+    '3000 10,3,4,4,9 1' '3000 2,2,3,20,14 1'; do
+  set -- $shape
+  categories "$1" "$1" "$(echo "$2" | tr , ' ')" "$3"
+  expect_kept "$crossed" "$(sed 1d table.csv | sort -u | wc -l)"
+done
+
+# A total is redundant, and so are its products with the 22 amounts that aren't its parts.
+amounts 2 'x[25] = x[1] + x[2]'
+expect_kept "$pairs" 303
+amounts 3 'x[25] = x[1] + x[2] + (row == 1999)'
+expect_kept "$pairs" 304
+
+# One amount is another in a second currency, another is never paid, and the third seldom is.
+amounts 4 'x[9] = 123457 * x[3]'
+expect_kept "$pairs" 302
+amounts 5 'x[7] = 0'
+expect_kept "$pairs" 301
+amounts 6 'if (row % 200) x[7] = 0'
+expect_kept "$pairs" 311
+
+amounts 7 'for (at = 1; at <= 25; at++) x[at] = x[at] % 2 * 100'
+expect_kept "$pairs" 326
+
+# Amounts that belong to a district, and their pairs, keep a column for each district.
+for districts in 49 200 300; do
+  shared="if (row < $districts) of[row, at] = x[at]; else x[at] = of[row % $districts, at]"
+  amounts 8 "for (at = 1; at <= 25; at++) $shared"
+  expect_kept "$pairs" "$districts"
+  amounts 9 "for (at = 2; at <= 25; at++) $shared"
+  expect_kept "$pairs" "$((districts + 25))"
+done
