@@ -1,6 +1,8 @@
 // Random formulas for the tests, each with its meaning worked out apart from the real code.
 // A term is a bit mask of the variables a to e here, and 0 is the intercept.
+import big { Integer }
 import random
+import ./sparse
 
 const letters: List<Text> = ["a", "b", "c", "d", "e"]
 
@@ -247,6 +249,10 @@ pub fn rank(columns: [List<Int>]) -> Int {
   }
 
   independent.size
+}
+
+pub fn sparse_rows(rows: [List<Int>]) -> List<sparse.Row> {
+  rows.map(row => sparse.row_of(row.map(value => Integer.from_int(value))))
 }
 
 // a, b and c are categories, and d is a number of tenths.
