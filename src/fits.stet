@@ -2,11 +2,13 @@
 import big { Integer }
 import ./dataset { Dataset }
 import ./design { Block, Column, all_columns }
+import ./independence
 import ./linear { Weights }
 import ./model
 import ./number { Number }
 import ./numeral { Value }
 import ./span { Span }
+import ./sparse
 import ./term { Term }
 import ./wording
 
@@ -110,12 +112,10 @@ pub fn redundancies(blocks: [Block], sheet: Dataset) -> List<Bool> {
     result[at] == is_reproduced(all_columns(blocks), at, 0, at, sheet)
   }
 
-  width = column_count(blocks)
-  all = span_of_table(blocks, width, sheet)
+  var rows = Set<sparse.Row>()
+  for at in 0..sheet.row_count { rows.put(sparse.row_of(whole_row(blocks, sheet, at))) }
 
-  // The few rows that `all` kept stand for the whole table.
-  proof answers_for_table(all, all, all_columns(blocks), sheet)
-  List.filled_by(width, at => all.reproduces(at))
+  independence.redundancies(rows.into_list(), column_count(blocks))
 }
 
 fn column_count(blocks: [Block]) -> Size {

@@ -13,3 +13,18 @@ pub fn row_of(values: [Integer]) -> Row {
 
   row
 }
+
+// Whether every row's weighted sum is exactly zero.
+pub fn is_balanced(rows: [Row], weights: [Integer]) -> Bool {
+  rows.all(row => weighted_sum(row, weights).is_zero())
+}
+
+fn weighted_sum(row: Row, weights: [Integer]) -> Integer {
+  var total = Integer.from_int(0)
+  for entry in row {
+    weight = weights[entry.column]
+    if not weight.is_zero() { total = total.add(weight.mul(entry.value)) }
+  }
+
+  total
+}
