@@ -88,6 +88,8 @@ fn insert(edit reduced: [List<u32>?], row: [u32], pivot: Int, prime: Prime) {
   reduced[pivot] = own
 }
 
+pub fn Echelon.width(self) -> Size { @rows.size }
+
 // Says of each column whether it's a pivot.
 pub fn Echelon.pivots(self) -> List<Bool> { @rows.map(row => row is not none) }
 

@@ -14,10 +14,49 @@ pub fn redundancies(take rows: List<Row>, width: Size) -> List<Bool> {
   var primes = Primes.new()
   loop {
     found = Echelon.of(rows, width, primes.next())
-    is_pivot = found.pivots()
-    others = List.filled_by(width, column => column).filter(column => not is_pivot[column])
-    if find_weights(rows, found, others, edit primes) { return is_pivot.map(each => not each) }
+    if find_weights(rows, found, left_after_counting(rows, found), edit primes) {
+      return found.pivots().map(is_pivot => not is_pivot)
+    }
   }
+}
+
+// Returns the columns that are neither pivots nor shown to be redundant by counting rows. Counting
+// settles most of those whose weights are long: all that follow the last pivot if there's a pivot
+// for each row, and a district's amounts once there's a pivot for each district.
+fn left_after_counting(rows: [Row], found: Echelon) -> List<Int> {
+  is_pivot = found.pivots()
+  pivots = positions(is_pivot.size, column => is_pivot[column])
+  var others = positions(is_pivot.size, column => not is_pivot[column])
+
+  last = pivots.last() else -1
+  if leave_no_room(rows, found, pivots, others.filter(column => column > last)) {
+    others.retain(column => column < last)
+  }
+
+  var left = List<Int>()
+  for used, columns in others.group_by(column => pivots_used(found, column)) {
+    if not leave_no_room(rows, found, used, columns) { left.extend(columns) }
+  }
+
+  left
+}
+
+fn positions(end: Int, is_wanted: fn(Int) -> Bool) -> List<Int> {
+  List.filled_by(end, at => at).filter(is_wanted)
+}
+
+fn pivots_used(found: Echelon, column: Int) -> List<Int> {
+  weights = found.relation(column)
+  positions(column, at => weights[at] != 0)
+}
+
+// There can't be more independent columns than different rows. So if the `used` pivots are as many
+// as those, they reproduce each of the other columns.
+fn leave_no_room(rows: [Row], found: Echelon, used: [Int], columns: [Int]) -> Bool {
+  var is_chosen = List.filled(found.width(), false)
+  for column in used + columns { is_chosen[column] = true }
+
+  sparse.has_few_forms(rows, is_chosen, used.size)
 }
 
 // A column that's still to be shown redundant, with what's known of the weights that would show it.

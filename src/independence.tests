@@ -30,6 +30,20 @@ test "weights are accepted only if they balance every row, and their last is the
   }
 }
 
+fn left(rows: [List<Int>]) -> List<Int> {
+  given = samples.sparse_rows(rows)
+  left_after_counting(given, Echelon.of(given, rows[0].size, Primes.new().next()))
+}
+
+test "counting settles the columns that follow a pivot for each row" {
+  expect left([[1, 0, 0, 5], [0, 1, 0, 7], [1, 1, 1, 12]]) == []
+  expect left([[1, 0, 0, 5], [0, 1, 0, 7], [1, 1, 0, 12]]) == [3]
+}
+
+test "counting settles a district's amount, in whatever units the rows are" {
+  expect left([[1, 2, 5, 9], [-10, -20, -50, 4], [1, 3, 8, 1], [0, 0, 0, 6]]) == []
+}
+
 // Often zero, and otherwise small, long, or a multiple of some of the first primes that are tried.
 fn awkward_number(edit rng: random.Rng) -> Integer {
   var number = Integer.from_int(rng.below(5) - 2), primes = Primes.new()

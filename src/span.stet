@@ -271,10 +271,10 @@ fn Relation.in_lowest_terms(self) -> Relation {
   Relation { weights }
 }
 
-fn divided(multiple: Integer, divisor: Integer) -> Integer {
+pub fn divided(multiple: Integer, divisor: Integer) -> Integer {
   claim divisor.value() != 0 and multiple.value() == result.value() * divisor.value()
 
-  division = multiple.div_rem_truncated(divisor) else panic("a relation has a nonzero weight")
+  division = multiple.div_rem_truncated(divisor) else panic("some of the numbers aren't zero")
   if not division.remainder.is_zero() { panic("a common divisor leaves no remainder") }
   division.quotient
 }
