@@ -39,12 +39,16 @@ pub fn inverse(value: u32, prime: Prime) -> u32 {
 
 // A column is a pivot if those before it don't reproduce it, modulo the prime. Its row then begins
 // with a 1 in that column, and has zeros in the other pivots.
-pub type Echelon { pub readonly prime: Prime, rows: List<List<u32>?> }
+pub type Echelon {
+  pub readonly prime: Prime,
+  pub readonly sources: List<Int>,  // the positions of the given rows that each added a pivot
+  rows: List<List<u32>?>,
+}
 
 // This is much quicker if the rows with the fewest entries come first.
 pub fn Echelon.of(rows: [Row], width: Size, prime: Prime) -> Echelon {
-  var reduced = List<List<u32>?>.filled(width, none)
-  for row in rows {
+  var reduced = List<List<u32>?>.filled(width, none), sources = List<Int>()
+  for at, row in rows {
     var rest = residues(row, width, prime)
     for column in 0..width {
       if rest[column] != 0 and reduced[column] is some(own) { clear(edit rest, own, column, prime) }
@@ -52,10 +56,11 @@ pub fn Echelon.of(rows: [Row], width: Size, prime: Prime) -> Echelon {
 
     if rest.find_where(value => value != 0) is some(pivot) {
       insert(edit reduced, rest, pivot, prime)
+      sources.push(at)
     }
   }
 
-  Echelon { prime, rows: reduced }
+  Echelon { prime, sources, rows: reduced }
 }
 
 fn residues(row: Row, width: Size, prime: Prime) -> List<u32> {

@@ -63,8 +63,7 @@ fn leave_no_room(rows: [Row], found: Echelon, used: [Int], columns: [Int]) -> Bo
 type Search { column: Int, weights: Remainders }
 
 // Takes more and more primes, until each of the columns has exact weights that reproduce it.
-// Returns false if one of those primes has other pivots, since then either it or the first is
-// misleading.
+// Returns false if one of the primes turns out to be misleading.
 fn find_weights(rows: [Row], first: Echelon, columns: [Int], edit primes: Primes) -> Bool {
   is_pivot = first.pivots()
   var open = List<Search>()
@@ -73,11 +72,17 @@ fn find_weights(rows: [Row], first: Echelon, columns: [Int], edit primes: Primes
     if not search.is_over(rows) { open.push(search) }
   }
 
+  if open.is_empty() { return true }
+
+  // These rows decide the weights, so weights that suit them have to suit the rest.
+  deciding = first.sources.map(at => rows[at])
   var prime_count = 1
   while not open.is_empty() {
+    if open[0].is_over(deciding) { return false }
+
     // A guess costs more than a prime does once the weights are long, so it's made ever less often.
     for _ in 0..prime_count.ceil_div(2) {
-      next = Echelon.of(rows, is_pivot.size, primes.next())
+      next = Echelon.of(deciding, is_pivot.size, primes.next())
       if next.pivots() != is_pivot { return false }
 
       for edit search in open { search.weights.add(next.relation(search.column), next.prime) }

@@ -13,6 +13,7 @@ test "a column is redundant if it's zero, or a weighted sum of those before it" 
 test "a difference that's a multiple of the primes that are tried is a difference" {
   gap = each(2_147_483_647, 2_147_483_629, 2_147_483_647 * 2_147_483_629)
   expect redundant([[1, 1], [1, 1 + gap]]) == [false, false]
+  expect redundant([[1, 0, 1], [0, 1, 1], [1, 1, 2 + gap]]) == [false, false, false]
   expect redundant([[gap, 1], [0, 0]]) == [false, true]
   expect redundant([[1, 0, gap], [0, 1, 1], [1, 1, gap + 1]]) == [false, false, true]
 }

@@ -75,6 +75,20 @@ expect_kept "$pairs" 311
 amounts 7 'for (at = 1; at <= 25; at++) x[at] = x[at] % 2 * 100'
 expect_kept "$pairs" 326
 
+# In 20,000 rows, 10 households of the baseline's region can't tell 20 amounts apart.
+table='a small baseline'
+awk 'BEGIN {
+  seed = 1
+  for (row = -1; row < 20000; row++) {
+    for (at = 1; at <= 20; at++) {
+      seed = seed * 48271 % 2147483647
+      printf "%s,", row < 0 ? "x" at : seed % 1000000 / 100
+    }
+    print row < 0 ? "region" : row < 10 ? "r0" : "r" (1 + row % 2)
+  }
+}' > table.csv
+expect_kept "region*($(seq -s + -f x%g 20))" 52
+
 # Amounts that belong to a district, and their pairs, keep a column for each district.
 for districts in 49 200 300; do
   shared="if (row < $districts) of[row, at] = x[at]; else x[at] = of[row % $districts, at]"
