@@ -1,7 +1,10 @@
 // Gaussian elimination modulo a prime, where no number grows. Columns that are independent modulo a
 // prime really are. The others are probably redundant, but that takes an exact check.
-import big { Integer }
-import ./sparse { Row }
+import big { Integer, is_congruent }
+import ./linear { Weights, dot }
+import ./sparse { Entry, Row }
+
+part proofs/echelon
 
 // The product of two residues fits in an Int.
 pub type Prime = Int where 2 <= it < 1 << 31
@@ -19,6 +22,8 @@ pub fn Primes.next(edit self) -> Prime {
 }
 
 pub fn residue(value: Integer, prime: Prime) -> u32 {
+  claim is_congruent(result, value.value(), prime)
+
   if value.to_int() is some(small) { return u32(small.floor_mod(prime)) }
 
   division = value.div_rem_floor(Integer.from_int(prime)) else panic("a prime isn't zero")
@@ -41,62 +46,110 @@ pub fn inverse(value: u32, prime: Prime) -> u32 {
 // with a 1 in that column, and has zeros in the other pivots.
 pub type Echelon {
   pub readonly prime: Prime,
+  pub readonly is_pivot: List<Bool>,
   pub readonly sources: List<Int>,  // the positions of the given rows that each added a pivot
   rows: List<List<u32>?>,
 }
 
 // This is much quicker if the rows with the fewest entries come first.
 pub fn Echelon.of(rows: [Row], width: Size, prime: Prime) -> Echelon {
+  claim result.is_pivot.size == width and sparse.are_independent(result.is_pivot, rows)
+
   var reduced = List<List<u32>?>.filled(width, none), sources = List<Int>()
   for at, row in rows {
+    invariant reduced.size == width and are_reduced(reduced, rows, prime)
+
     var rest = residues(row, width, prime)
+    prove follows(rest, rows, prime)
     for column in 0..width {
-      if rest[column] != 0 and reduced[column] is some(own) { clear(edit rest, own, column, prime) }
+      invariant rest.size == width and follows(rest, rows, prime)
+
+      if rest[column] != 0 and reduced[column] is some(own) {
+        spec before = rest
+        clear(edit rest, own, column, prime)
+        proof combination_follows(rest, before, prime - before[column], own, rows, prime)
+      }
     }
 
     if rest.find_where(value => value != 0) is some(pivot) {
-      insert(edit reduced, rest, pivot, prime)
+      insert(edit reduced, rest, pivot, prime, proof_only(rows))
       sources.push(at)
     }
   }
 
-  Echelon { prime, sources, rows: reduced }
+  is_pivot = reduced.map(row => row is not none)
+  proof pivots_are_independent(is_pivot, reduced, rows, prime)
+  Echelon { prime, is_pivot, sources, rows: reduced }
 }
 
 fn residues(row: Row, width: Size, prime: Prime) -> List<u32> {
+  claim result.size == width and are_residues(result, row, prime)
+
   var values = List.filled(width, u32(0))
-  for entry in row { values[entry.column] = residue(entry.value, prime) }
+  prove every weights: Weights { dot(weights.of, ints(values)) == 0 } by {
+    linear.dot_with_zeros(weights.of, ints(values))
+  }
+
+  for at, entry in row {
+    invariant values.size == width and are_residues(values, row[..at], prime)
+
+    spec before = values
+    values[entry.column] += residue(entry.value, prime)
+    proof one_more_entry(before, values, row, at, prime)
+  }
+
   values
 }
 
 // Takes from `row` the multiple of a pivot's own row that leaves a zero in that column.
 fn clear(edit row: [u32], own: [u32], pivot: Int, prime: Prime) {
   require row.size == own.size, 0 <= pivot < row.size
+  proved require begins_at(own, pivot)
+  claim is_combination(row, old row, prime - (old row)[pivot], own, prime)
+  claim every at in 0..pivot { row[at] == (old row)[at] }
 
   factor = prime - row[pivot]
   for at in pivot..row.size {
+    invariant every done in pivot..at {
+      is_congruent(row[done], (old row)[done] + factor * own[done], prime)
+    }
+
+    invariant every other in 0..row.size { pivot <= other < at or row[other] == (old row)[other] }
+
     if own[at] != 0 { row[at] = u32((row[at] + factor * own[at]) % prime) }
   }
 }
 
-fn insert(edit reduced: [List<u32>?], row: [u32], pivot: Int, prime: Prime) {
+fn insert(
+  edit reduced: [List<u32>?],
+  row: [u32],
+  pivot: Int,
+  prime: Prime,
+  rows: ProofOnly<[Row]>,
+) {
+  proved require are_reduced(reduced, rows, prime),
+    row.size == reduced.size,
+    follows(row, rows, prime)
+  proved require 0 <= pivot < row.size, every at in 0..pivot { row[at] == 0 }
+  claim are_reduced(reduced, rows, prime)
+
   factor = Int(inverse(row[pivot], prime))
   own = row.map(value => if value == 0 { value } else { u32(value * factor % prime) })
   if own[pivot] != 1 { panic("a nonzero residue has an inverse") }
+  proof combination_follows(own, row, factor - 1, row, rows, prime)
 
   for earlier in 0..pivot {
+    invariant are_reduced(reduced, rows, prime)
+
     if edit reduced[earlier] is some(other) and other[pivot] != 0 {
+      spec before = other
       clear(edit other, own, pivot, prime)
+      proof combination_follows(other, before, prime - before[pivot], own, rows, prime)
     }
   }
 
   reduced[pivot] = own
 }
-
-pub fn Echelon.width(self) -> Size { @rows.size }
-
-// Says of each column whether it's a pivot.
-pub fn Echelon.pivots(self) -> List<Bool> { @rows.map(row => row is not none) }
 
 // Returns a weight for each column, such that each row's weighted sum is zero modulo the prime.
 // `column` isn't a pivot, and gets a 1. Only pivots before it get any other weight.

@@ -15,8 +15,8 @@ test "a number of any size and sign has a residue" {
 }
 
 test "a multiple of the prime looks like zero" {
-  expect echelon_of([[1, 1], [1, 8]], 7).pivots() == [true, false]
-  expect echelon_of([[1, 1], [1, 8]], 5).pivots() == [true, true]
+  expect echelon_of([[1, 1], [1, 8]], 7).is_pivot == [true, false]
+  expect echelon_of([[1, 1], [1, 8]], 5).is_pivot == [true, true]
 }
 
 // With numbers this small, no determinant reaches either prime.
@@ -27,7 +27,7 @@ test "a pivot adds to the rank, and any other column has a relation" (drawn: Row
   rows = drawn.map(row => row.map(value => Int(value)))
   columns = List.filled_by(6, at => rows.map(row => row[at]))
   found = echelon_of(rows, Primes.new().next())
-  for at, is_pivot in found.pivots() {
+  for at, is_pivot in found.is_pivot {
     expect is_pivot == (samples.rank(columns[..at + 1]) > samples.rank(columns[..at]))
     if is_pivot { continue }
 

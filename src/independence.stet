@@ -15,7 +15,7 @@ pub fn redundancies(take rows: List<Row>, width: Size) -> List<Bool> {
   loop {
     found = Echelon.of(rows, width, primes.next())
     if find_weights(rows, found, left_after_counting(rows, found), edit primes) {
-      return found.pivots().map(is_pivot => not is_pivot)
+      return found.is_pivot.map(is_pivot => not is_pivot)
     }
   }
 }
@@ -24,7 +24,7 @@ pub fn redundancies(take rows: List<Row>, width: Size) -> List<Bool> {
 // settles most of those whose weights are long: all that follow the last pivot if there's a pivot
 // for each row, and a district's amounts once there's a pivot for each district.
 fn left_after_counting(rows: [Row], found: Echelon) -> List<Int> {
-  is_pivot = found.pivots()
+  is_pivot = found.is_pivot
   pivots = positions(is_pivot.size, column => is_pivot[column])
   var others = positions(is_pivot.size, column => not is_pivot[column])
 
@@ -53,7 +53,7 @@ fn pivots_used(found: Echelon, column: Int) -> List<Int> {
 // There can't be more independent columns than different rows. So if the `used` pivots are as many
 // as those, they reproduce each of the other columns.
 fn leave_no_room(rows: [Row], found: Echelon, used: [Int], columns: [Int]) -> Bool {
-  var is_chosen = List.filled(found.width(), false)
+  var is_chosen = List.filled(found.is_pivot.size, false)
   for column in used + columns { is_chosen[column] = true }
 
   sparse.has_few_forms(rows, is_chosen, used.size)
@@ -65,7 +65,7 @@ type Search { column: Int, weights: Remainders }
 // Takes more and more primes, until each of the columns has exact weights that reproduce it.
 // Returns false if one of the primes turns out to be misleading.
 fn find_weights(rows: [Row], first: Echelon, columns: [Int], edit primes: Primes) -> Bool {
-  is_pivot = first.pivots()
+  is_pivot = first.is_pivot
   var open = List<Search>()
   for column in columns {
     search = Search { column, weights: Remainders.new(first.relation(column), first.prime) }
@@ -83,7 +83,7 @@ fn find_weights(rows: [Row], first: Echelon, columns: [Int], edit primes: Primes
     // A guess costs more than a prime does once the weights are long, so it's made ever less often.
     for _ in 0..prime_count.ceil_div(2) {
       next = Echelon.of(deciding, is_pivot.size, primes.next())
-      if next.pivots() != is_pivot { return false }
+      if next.is_pivot != is_pivot { return false }
 
       for edit search in open { search.weights.add(next.relation(search.column), next.prime) }
       prime_count += 1

@@ -1,10 +1,38 @@
 // Rows of whole numbers with their zeros left out, since most of a wide model's cells are zero.
 import big { Integer, Nat }
+import ./linear { Weights, dot }
 import ./span
+
+part proofs/sparse
 
 pub data Entry { column: Size, value: Integer }
 
 pub type Row = List<Entry>
+
+// The weighted sum of a row.
+pub spec fn sum(weights: [Int], row: [Entry]) -> Int {
+  last = row.last() else return 0
+  sum(weights, row[..row.size - 1]) + (weights.get(last.column) else 0) * last.value.value()
+}
+
+pub spec fn balances(weights: [Int], rows: [Row]) -> Bool {
+  every row in rows { sum(weights, row) == 0 }
+}
+
+// Whether only the chosen columns have a weight.
+pub spec fn keeps_to(weights: [Int], is_chosen: [Bool]) -> Bool {
+  weights.size == is_chosen.size
+    and every at in 0..weights.size { weights[at] == 0 or is_chosen[at] }
+}
+
+// Whether no weighted sum of the chosen columns is zero, unless all of its weights are.
+pub spec fn are_independent(is_chosen: [Bool], rows: [Row]) -> Bool {
+  every weights: Weights {
+    if keeps_to(weights.of, is_chosen) and balances(weights.of, rows) {
+      every at in 0..weights.of.size { weights.of[at] == 0 }
+    }
+  }
+}
 
 pub fn row_of(values: [Integer]) -> Row {
   var row = List<Entry>()
