@@ -50,6 +50,8 @@ pub type Echelon {
   pub readonly sources: List<Int>,  // the positions of the given rows that each added a pivot
   rows: List<List<u32>?>,
 }
+  claim @is_pivot.size == @rows.size
+    and every at in 0..@rows.size { @is_pivot[at] == (@rows[at] is not none) }
 
 // This is much quicker if the rows with the fewest entries come first.
 pub fn Echelon.of(rows: [Row], width: Size, prime: Prime) -> Echelon {
@@ -154,6 +156,9 @@ fn insert(
 // Returns a weight for each column, such that each row's weighted sum is zero modulo the prime.
 // `column` isn't a pivot, and gets a 1. Only pivots before it get any other weight.
 pub fn Echelon.relation(self, column: Int) -> List<u32> {
+  claim result.size == @is_pivot.size
+    and every at in 0..result.size { result[at] == 0 or at == column or @is_pivot[at] }
+
   var weights = @rows.map(row => {
     if row is some(own) and own[column] != 0 { u32(@prime - own[column]) } else { u32(0) }
   })

@@ -113,7 +113,14 @@ pub fn redundancies(blocks: [Block], sheet: Dataset) -> List<Bool> {
   }
 
   var rows = Set<sparse.Row>()
-  for at in 0..sheet.row_count { rows.put(sparse.row_of(whole_row(blocks, sheet, at))) }
+  for at in 0..sheet.row_count {
+    invariant are_rows_of(rows.keys(), all_columns(blocks), sheet, at)
+
+    row = sparse.row_of(whole_row(blocks, sheet, at))
+    spec before = rows.keys()
+    rows.add(row)
+    proof are_rows_of_one_more(before, rows.keys(), row, all_columns(blocks), sheet, at)
+  }
 
   independence.redundancies(rows.into_list(), column_count(blocks))
 }

@@ -122,3 +122,42 @@ proof fn same_when_all_are_fit(found: Fit, first: [Block], second: [Block], shee
 
   claim found.is_same() == fit_same_values(first, second, sheet)
 }
+
+// Whether the same weights give zero in all of these sparse rows as in the table's first `count`.
+spec fn are_rows_of(
+  rows: [sparse.Row],
+  columns: [(Term, Column)],
+  sheet: Dataset,
+  count: Int,
+) -> Bool {
+  every weights: Weights {
+    if weights.of.size == columns.size {
+      sparse.balances(weights.of, rows) == cancels(weights.of, columns, sheet, count)
+    }
+  }
+}
+
+proof fn are_rows_of_one_more(
+  before: [sparse.Row],
+  after: [sparse.Row],
+  row: sparse.Row,
+  columns: [(Term, Column)],
+  sheet: Dataset,
+  at: Int,
+) {
+  require at >= 0, are_rows_of(before, columns, sheet, at)
+  require every other: sparse.Row { after.has(other) == (other == row or before.has(other)) }
+  require every weights: Weights {
+    if weights.of.size == columns.size {
+      linear.sums_to_zero(weights.of, row_of(columns, sheet, at))
+        == (sparse.sum(weights.of, row) == 0)
+    }
+  }
+
+  claim are_rows_of(after, columns, sheet, at + 1)
+
+  prove every weights: Weights {
+    sparse.balances(weights.of, after)
+      == (sparse.balances(weights.of, before) and sparse.sum(weights.of, row) == 0)
+  }
+}
