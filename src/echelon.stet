@@ -62,10 +62,7 @@ pub fn Echelon.of(rows: [Row], width: Size, prime: Prime) -> Echelon {
     invariant reduced.size == width and are_reduced(reduced, rows, prime)
 
     var rest = residues(row, width, prime)
-    prove follows(rest, rows, prime)
     for column in 0..width {
-      invariant rest.size == width and follows(rest, rows, prime)
-
       if rest[column] != 0 and reduced[column] is some(own) {
         spec before = rest
         clear(edit rest, own, column, prime)
@@ -88,13 +85,9 @@ fn residues(row: Row, width: Size, prime: Prime) -> List<u32> {
   claim result.size == width and are_residues(result, row, prime)
 
   var values = List.filled(width, u32(0))
-  prove every weights: Weights { dot(weights.of, ints(values)) == 0 } by {
-    linear.dot_with_zeros(weights.of, ints(values))
-  }
+  prove every weights: Weights { dot(weights.of, ints(values)) == 0 }
 
   for at, entry in row {
-    invariant values.size == width and are_residues(values, row[..at], prime)
-
     spec before = values
     values[entry.column] += residue(entry.value, prime)
     proof one_more_entry(before, values, row, at, prime)
@@ -112,12 +105,6 @@ fn clear(edit row: [u32], own: [u32], pivot: Int, prime: Prime) {
 
   factor = prime - row[pivot]
   for at in pivot..row.size {
-    invariant every done in pivot..at {
-      is_congruent(row[done], (old row)[done] + factor * own[done], prime)
-    }
-
-    invariant every other in 0..row.size { pivot <= other < at or row[other] == (old row)[other] }
-
     if own[at] != 0 { row[at] = u32((row[at] + factor * own[at]) % prime) }
   }
 }

@@ -27,9 +27,6 @@ pub fn redundancies(take rows: List<Row>, width: Size) -> List<Bool> {
     and every column in 0..width { result[column] == is_redundant(column, width, old rows) }
 
   rows.sort_by_int(row => row.size)
-  prove every weights: Weights {
-    sparse.balances(weights.of, rows) == sparse.balances(weights.of, old rows)
-  }
 
   // A prime misleads only if it divides a certain determinant, so few of them can.
   var primes = Primes.new()
@@ -118,19 +115,17 @@ type Search { column: Int, weights: Remainders }
 // Takes more and more primes, until each of the columns has exact weights that reproduce it.
 // Returns false if one of the primes turns out to be misleading.
 fn find_weights(rows: [Row], first: Echelon, columns: [Int], edit primes: Primes) -> Bool {
-  spec width = first.is_pivot.size
-
   claim if result {
-    every column in columns { is_redundant(column, width, rows) }
+    every column in columns { is_redundant(column, first.is_pivot.size, rows) }
   }
 
-  is_pivot = first.is_pivot
+  width = first.is_pivot.size
   var open = List<Search>()
   for at, column in columns {
     invariant are_found_or_open(columns[..at], open, width, rows)
 
     search = Search { column, weights: Remainders.new(first.relation(column), first.prime) }
-    if not search.is_over(rows, is_pivot.size) { open.push(search) }
+    if not search.is_over(rows, width) { open.push(search) }
   }
 
   if open.is_empty() { return true }
@@ -141,20 +136,18 @@ fn find_weights(rows: [Row], first: Echelon, columns: [Int], edit primes: Primes
   while not open.is_empty() {
     invariant are_found_or_open(columns, open, width, rows)
 
-    if open[0].is_over(deciding, is_pivot.size) { return false }
+    if open[0].is_over(deciding, width) { return false }
 
     // A guess costs more than a prime does once the weights are long, so it's made ever less often.
     for _ in 0..prime_count.ceil_div(2) {
-      invariant are_found_or_open(columns, open, width, rows)
-
-      next = Echelon.of(deciding, is_pivot.size, primes.next())
-      if next.is_pivot != is_pivot { return false }
+      next = Echelon.of(deciding, width, primes.next())
+      if next.is_pivot != first.is_pivot { return false }
 
       for edit search in open { search.weights.add(next.relation(search.column), next.prime) }
       prime_count += 1
     }
 
-    open.retain(search => not search.is_over(rows, is_pivot.size))
+    open.retain(search => not search.is_over(rows, width))
   }
 
   true

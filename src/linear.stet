@@ -77,15 +77,6 @@ pub proof fn dot_of_zeros(weights: [Int], row: [Int]) {
   }
 }
 
-pub proof fn dot_with_zeros(weights: [Int], row: [Int]) {
-  require every at in 0..row.size { row[at] == 0 }
-  claim dot(weights, row) == 0
-
-  if weights.size > 0 and row.size > 0 {
-    dot_with_zeros(weights[..weights.size - 1], row[..row.size - 1])
-  }
-}
-
 proof fn dot_in_smaller_unit(
   weights: [Int],
   wholes: [Int],

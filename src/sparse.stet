@@ -90,11 +90,6 @@ pub fn has_few_forms(rows: [Row], is_chosen: [Bool], most: Int) -> Bool {
     spec before = forms.keys()
     if not part.is_empty() { forms.put(in_lowest_terms(part)) }
     prove every form in before { forms.keys().has(form) }
-    prove every weights: Weights {
-      if balances(weights.of, forms.keys()) {
-        balances(weights.of, before) and sum(weights.of, part) == 0
-      }
-    }
 
     if forms.size > most { return false }
   }
@@ -118,11 +113,7 @@ fn chosen_part(row: Row, is_chosen: [Bool]) -> Row {
   }
 
   var part = List<Entry>()
-  for at, entry in row {
-    invariant every weights: Weights {
-      if keeps_to(weights.of, is_chosen) { sum(weights.of, part) == sum(weights.of, row[..at]) }
-    }
-
+  for entry in row {
     if is_chosen[entry.column] { part.push(entry) }
   }
 

@@ -11,12 +11,6 @@ proof fn repeat_has_headings(row: [List<u8>], first: [List<u8>], header: [Text])
   require first.size == header.size, every at in 0..header.size { has_cell(first, at, header[at]) }
   require is_repeat(row, first)
   claim has_headings(row, header)
-
-  prove every at in 0..header.size {
-    every text: Text {
-      if has_cell(first, at, text) { text == header[at] }
-    }
-  }
 }
 
 proof fn headings_as_read(cells: [List<u8>], row: [Text], header: [Text]) {
@@ -24,6 +18,4 @@ proof fn headings_as_read(cells: [List<u8>], row: [Text], header: [Text]) {
   require has_headings(cells, header)
   claim is_written_as(header[0], row[0]) or is_written_as(header[0], row[0].trim_prefix("\u{feff}"))
   claim every at in 1..row.size { is_written_as(header[at], row[at]) }
-
-  prove csv.without_bom(cells[0], true) == row[0].trim_prefix("\u{feff}").bytes
 }

@@ -35,15 +35,6 @@ spec fn is_combination(sums: [u32], a: [u32], factor: Int, b: [u32], prime: Int)
 proof fn congruent_sums(x: Int, y: Int, u: Int, v: Int, weight: Int, prime: Int) {
   require is_congruent(x, y, prime), is_congruent(u, v, prime)
   claim is_congruent(x + weight * u, y + weight * v, prime)
-
-  big.difference_is_multiple(x, y, prime)
-  big.difference_is_multiple(u, v, prime)
-  big.congruent_by_multiple(
-    x + weight * u,
-    y + weight * v,
-    (x - y) / prime + weight * ((u - v) / prime),
-    prime,
-  )
 }
 
 proof fn dot_of_combination(
@@ -75,10 +66,6 @@ proof fn dot_of_combination(
       weights[last],
       prime,
     )
-    prove dot(weights, ints(a)) + factor * dot(weights, ints(b))
-      == dot(weights[..last], ints(a[..last]))
-        + factor * dot(weights[..last], ints(b[..last]))
-        + weights[last] * (a[last] + factor * b[last])
   }
 }
 
@@ -101,13 +88,6 @@ proof fn combination_follows(
     }
   } by {
     dot_of_combination(weights.of, sums, a, factor, b, prime)
-    congruent_sums(dot(weights.of, ints(a)), 0, dot(weights.of, ints(b)), 0, factor, prime)
-    big.congruence_is_transitive(
-      dot(weights.of, ints(sums)),
-      dot(weights.of, ints(a)) + factor * dot(weights.of, ints(b)),
-      0,
-      prime,
-    )
   }
 }
 
@@ -151,14 +131,6 @@ proof fn one_more_entry(before: [u32], after: [u32], row: [Entry], done: Int, pr
     }
   } by {
     dot_after_change(weights.of, ints(before), ints(after), column)
-    congruent_sums(
-      dot(weights.of, ints(before)),
-      sparse.sum(weights.of, row[..done]),
-      Int(after[column]) - before[column],
-      row[done].value.value(),
-      weights.of[column],
-      prime,
-    )
   }
 }
 
@@ -182,18 +154,6 @@ proof fn only_pivot_counts(weights: [Int], own: [Int], pivot: Int, prime: Int) {
   if own.size > 0 {
     last = own.size - 1
     only_pivot_counts(weights[..last], own[..last], pivot, prime)
-    if last > pivot {
-      congruent_sums(
-        dot(weights[..last], own[..last]),
-        weights[pivot],
-        weights[last],
-        0,
-        own[last],
-        prime,
-      )
-    } else {
-      linear.dot_with_zeros(weights[..last], own[..last])
-    }
   }
 }
 
@@ -205,12 +165,7 @@ proof fn prime_divides(weights: [Int], reduced: [List<u32>?], rows: [Row], prime
 
   if from < weights.size {
     prime_divides(weights, reduced, rows, prime, from + 1)
-    if reduced[from] is some(own) {
-      only_pivot_counts(weights, ints(own), from, prime)
-      prove Weights { of: weights }.of == weights
-      prove is_congruent(dot(weights, ints(own)), 0, prime)
-      big.congruence_is_transitive(weights[from], dot(weights, ints(own)), 0, prime)
-    }
+    if reduced[from] is some(own) { only_pivot_counts(weights, ints(own), from, prime) }
   }
 }
 
@@ -229,9 +184,6 @@ proof fn has_no_weight(
   if weights[column] != 0 {
     prime_divides(weights, reduced, rows, prime, 0)
     spec smaller = weights.map(weight => weight / prime)
-    prove every at in 0..weights.size { weights[at] == smaller[at] * prime } by {
-      big.difference_is_multiple(weights[at], 0, prime)
-    }
 
     prove every row in rows { sparse.sum(smaller, row) == 0 } by {
       sparse.sum_of_multiple(weights, smaller, prime, row)

@@ -23,14 +23,6 @@ proof fn is_the_dependent_one(column: Int, used: [Int], is_pivot: [Bool], rows: 
   require every at in used { 0 <= at < column and is_pivot[at] }
   require sparse.are_dependent(used + [column], is_pivot.size, rows)
   claim is_redundant(column, is_pivot.size, rows)
-
-  prove every weights: Weights {
-    if sparse.is_relation(weights.of, is_pivot.size, used + [column], rows) {
-      shows(weights.of, column, is_pivot.size, rows)
-    }
-  } by {
-    prove if weights.of[column] == 0 { sparse.keeps_to(weights.of, is_pivot) }
-  }
 }
 
 // Weights that reproduced a pivot could use other columns, but only before `end`. Replacing each of
@@ -44,6 +36,7 @@ proof fn cant_be_shown(weights: [Int], pivot: Int, end: Int, is_pivot: [Bool], r
 
   last = end - 1
   if end == 0 {
+    // Only pivots have a weight now, and they're independent.
     prove sparse.keeps_to(Weights { of: weights }.of, is_pivot)
   } else if is_pivot[last] {
     cant_be_shown(weights, pivot, last, is_pivot, rows)
@@ -53,7 +46,6 @@ proof fn cant_be_shown(weights: [Int], pivot: Int, end: Int, is_pivot: [Bool], r
         spec replaced = linear.difference(weights, own.of[last], own.of, weights[last])
         sparse.difference_balances(weights, own.of[last], own.of, weights[last], rows)
         cant_be_shown(replaced, pivot, last, is_pivot, rows)
-        prove shows(replaced, pivot, is_pivot.size, rows)
       }
     }
   }

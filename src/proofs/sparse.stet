@@ -64,7 +64,6 @@ proof fn outnumbered(columns: [Int], width: Int, rows: [Row]) {
   if rows.size == 0 {
     spec only = Weights { of: range_list(0, width).map(at => Int(at == columns[0])) }
     prove only.of[columns[0]] != 0
-    prove is_relation(only.of, width, columns, rows)
   } else {
     spec earlier = rows[..rows.size - 1]
     outnumbered(columns, width, earlier)
@@ -79,8 +78,6 @@ proof fn outnumbered(columns: [Int], width: Int, rows: [Row]) {
         if first.of[columns[i]] != 0 { are_dependent(columns, width, rows) }
       } by {
         spec fewer = columns[..i] + columns[i + 1..]
-        prove are_ascending(fewer, width)
-        prove not fewer.has(columns[i]) and every column in fewer { columns.has(column) }
         outnumbered(fewer, width, earlier)
         prove every second: Weights {
           if is_relation(second.of, width, fewer, earlier) { are_dependent(columns, width, rows) }
@@ -101,12 +98,12 @@ proof fn mix(first: [Int], second: [Int], column: Int, columns: [Int], width: In
   spec last = rows[rows.size - 1]
   spec mixed = Weights { of: linear.difference(first, sum(second, last), second, sum(first, last)) }
   if sum(second, last) == 0 {
+    // The second needs no mixing.
     prove is_relation(Weights { of: second }.of, width, columns, rows)
   } else {
     difference_balances(first, sum(second, last), second, sum(first, last), rows[..rows.size - 1])
     sum_of_difference(first, sum(second, last), second, sum(first, last), last)
     prove mixed.of[column] != 0
-    prove is_relation(mixed.of, width, columns, rows)
   }
 }
 
@@ -125,11 +122,6 @@ proof fn few_forms_leave_no_room(forms: [Row], rows: [Row], is_chosen: [Bool], c
   claim are_dependent(columns, is_chosen.size, rows)
 
   outnumbered(columns, is_chosen.size, forms)
-  prove every weights: Weights {
-    if is_relation(weights.of, is_chosen.size, columns, forms) {
-      keeps_to(weights.of, is_chosen) and is_relation(weights.of, is_chosen.size, columns, rows)
-    }
-  }
 }
 
 proof fn sum_of_divided(weights: [Int], row: [Entry], smaller: [Entry], divisor: Int) {
