@@ -66,7 +66,7 @@ pub fn Echelon.of(rows: [Row], width: Size, prime: Prime) -> Echelon {
       if rest[column] != 0 and reduced[column] is some(own) {
         spec before = rest
         clear(edit rest, own, column, prime)
-        proof combination_follows(rest, before, prime - before[column], own, rows, prime)
+        proof combination_follows(rest, before, -Int(before[column]), own, rows, prime)
       }
     }
 
@@ -97,16 +97,38 @@ fn residues(row: Row, width: Size, prime: Prime) -> List<u32> {
 }
 
 // Takes from `row` the multiple of a pivot's own row that leaves a zero in that column.
-fn clear(edit row: [u32], own: [u32], pivot: Int, prime: Prime) {
+simd fn clear(edit row: [u32], own: [u32], pivot: Int, prime: Prime) {
   require row.size == own.size, 0 <= pivot < row.size
   proved require begins_at(own, pivot)
-  claim is_combination(row, old row, prime - (old row)[pivot], own, prime)
+  claim is_combination(row, old row, -Int((old row)[pivot]), own, prime)
   claim every at in 0..pivot { row[at] == (old row)[at] }
 
-  factor = prime - row[pivot]
+  (factor, modulus) = (row[pivot], u32(prime))
+  ratio = u32(Int(factor) * (1 << 32) / prime)
   for at in pivot..row.size {
-    if own[at] != 0 { row[at] = u32((row[at] + factor * own[at]) % prime) }
+    invariant every done in pivot..at {
+      is_congruent(row[done], (old row)[done] - Int(factor) * own[done], prime)
+    }
+
+    invariant every other in 0..row.size { pivot <= other < at or row[other] == (old row)[other] }
+
+    row[at] = minus_product(row[at], own[at], factor, ratio, modulus)
   }
+}
+
+// This is Shoup's method, which needs no division, so that `clear` can do many columns at once. The
+// quotient is at most one too small, so `rest` is below twice the prime, and its low 32 bits are
+// all.
+inline fn minus_product(value: u32, other: u32, factor: u32, ratio: u32, prime: u32) -> u32 {
+  proved require 2 <= prime < 1 << 31, ratio == Int(factor) * (1 << 32) / prime
+  claim is_congruent(result, Int(value) - Int(factor) * other, prime)
+
+  quotient = u32((u64(ratio) * u64(other)) >> 32)
+  rest = factor *% other -% quotient *% prime
+  proof quotient_is_close(other, factor, ratio, quotient, prime)
+  prove rest == Int(factor) * other - Int(quotient) * prime
+  product = if rest >= prime { rest -% prime } else { rest }
+  if value >= product { value -% product } else { value +% (prime -% product) }
 }
 
 fn insert(
@@ -133,7 +155,7 @@ fn insert(
     if edit reduced[earlier] is some(other) and other[pivot] != 0 {
       spec before = other
       clear(edit other, own, pivot, prime)
-      proof combination_follows(other, before, prime - before[pivot], own, rows, prime)
+      proof combination_follows(other, before, -Int(before[pivot]), own, rows, prime)
     }
   }
 

@@ -19,6 +19,15 @@ test "a multiple of the prime looks like zero" {
   expect echelon_of([[1, 1], [1, 8]], 5).is_pivot == [true, true]
 }
 
+test "clearing a column matches plain arithmetic" (drawn: [u32; 40], others: [u32; 40]) {
+  prime: Prime = each(2, 7, 2_147_483_647)
+  var row = drawn.map(value => value % u32(prime)), own = others.map(value => value % u32(prime))
+  own[0] = 1
+  expected = List.filled_by(40, at => u32((row[at] - Int(row[0]) * own[at]).floor_mod(prime)))
+  clear(edit row, own, 0, prime)
+  expect row == expected
+}
+
 // With numbers this small, no determinant reaches either prime.
 type Small = Int where -2 <= it <= 2
 type Rows = List<[Small; 6]> where 1 <= it.size <= 7

@@ -136,7 +136,7 @@ fn find_weights(rows: [Row], first: Echelon, columns: [Int], edit primes: Primes
   while not open.is_empty() {
     invariant are_found_or_open(columns, open, width, rows)
 
-    if open[0].is_over(deciding, width) { return false }
+    if open[open.size - 1].is_over(deciding, width) { return false }
 
     // A guess costs more than a prime does once the weights are long, so it's made ever less often.
     for _ in 0..prime_count.ceil_div(2) {
@@ -147,7 +147,12 @@ fn find_weights(rows: [Row], first: Echelon, columns: [Int], edit primes: Primes
       prime_count += 1
     }
 
-    open.retain(search => not search.is_over(rows, width))
+    // The first search that isn't over needs more primes, so the others can wait for those too.
+    while open.last()?.is_over(rows, width) == true {
+      invariant are_found_or_open(columns, open, width, rows)
+
+      _ = open.pop()
+    }
   }
 
   true

@@ -32,6 +32,18 @@ spec fn is_combination(sums: [u32], a: [u32], factor: Int, b: [u32], prime: Int)
     and every at in 0..sums.size { is_congruent(sums[at], a[at] + factor * b[at], prime) }
 }
 
+proof fn quotient_is_close(value: Int, factor: Int, ratio: Int, quotient: Int, prime: Int) {
+  require prime > 0, factor >= 0, 0 <= value < 1 << 32
+  require ratio == factor * (1 << 32) / prime, quotient == ratio * value / (1 << 32)
+  claim 0 <= factor * value - quotient * prime < 2 * prime
+
+  spec first = factor * (1 << 32) - ratio * prime
+  spec second = ratio * value - quotient * (1 << 32)
+  prove 0 <= first < prime and 0 <= second < 1 << 32
+  prove (factor * value - quotient * prime) * (1 << 32) == first * value + second * prime
+  prove 0 <= first * value < prime * (1 << 32) and 0 <= second * prime < prime * (1 << 32)
+}
+
 proof fn congruent_sums(x: Int, y: Int, u: Int, v: Int, weight: Int, prime: Int) {
   require is_congruent(x, y, prime), is_congruent(u, v, prime)
   claim is_congruent(x + weight * u, y + weight * v, prime)
