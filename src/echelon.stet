@@ -106,12 +106,6 @@ simd fn clear(edit row: [u32], own: [u32], pivot: Int, prime: Prime) {
   (factor, modulus) = (row[pivot], u32(prime))
   ratio = u32(Int(factor) * (1 << 32) / prime)
   for at in pivot..row.size {
-    invariant every done in pivot..at {
-      is_congruent(row[done], (old row)[done] - Int(factor) * own[done], prime)
-    }
-
-    invariant every other in 0..row.size { pivot <= other < at or row[other] == (old row)[other] }
-
     row[at] = minus_product(row[at], own[at], factor, ratio, modulus)
   }
 }

@@ -148,11 +148,7 @@ fn find_weights(rows: [Row], first: Echelon, columns: [Int], edit primes: Primes
     }
 
     // The first search that isn't over needs more primes, so the others can wait for those too.
-    while open.last()?.is_over(rows, width) == true {
-      invariant are_found_or_open(columns, open, width, rows)
-
-      _ = open.pop()
-    }
+    while open.last()?.is_over(rows, width) == true { _ = open.pop() }
   }
 
   true

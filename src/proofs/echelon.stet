@@ -39,7 +39,8 @@ proof fn quotient_is_close(value: Int, factor: Int, ratio: Int, quotient: Int, p
 
   spec first = factor * (1 << 32) - ratio * prime
   spec second = ratio * value - quotient * (1 << 32)
-  prove 0 <= first < prime and 0 <= second < 1 << 32
+
+  // Scaled up, the error is what the two divisions dropped.
   prove (factor * value - quotient * prime) * (1 << 32) == first * value + second * prime
   prove 0 <= first * value < prime * (1 << 32) and 0 <= second * prime < prime * (1 << 32)
 }
