@@ -72,10 +72,10 @@ expect_kept "$pairs" 301
 amounts 6 'if (row % 200) x[7] = 0'
 expect_kept "$pairs" 311
 
-# Three amounts were paid just as planned, except to 50 households. To the 254 columns of the other
+# Three amounts were paid just as planned, except to 15 households. To the 254 columns of the other
 # 22, they add three squares and a column for each of those households.
-amounts 10 'if (row >= 50) for (at = 1; at <= 3; at++) x[22 + at] = x[at]'
-expect_kept "$pairs" 307
+amounts 10 'if (row >= 15) for (at = 1; at <= 3; at++) x[22 + at] = x[at]'
+expect_kept "$pairs" 272
 
 # These are answers of yes or no.
 amounts 7 'for (at = 1; at <= 25; at++) x[at] = x[at] % 2 * 100'
