@@ -105,8 +105,23 @@ If any are left out, one line on standard error lists them.
 - An overlap that has been removed gets no warning. A category with one level still gets one.
 - It refuses whatever `columns` would, and also `--explain`, a model with no column left, and a number
   with a nonzero digit more than 400 places before or after the point.
-- 20,000 rows of 50 columns take about a second. Memory grows with the square of the columns: 2,000
-  take about 130 MB, and 10,000 take 3 GB and 12 seconds. Long numbers cost more, as in `fits`.
+
+| Model and table | Rows | Columns | Seconds | MB |
+|-|-|-|-|-|
+| five crossed categories | 3,000 | 3,360 | 1 | 30 |
+| 25 amounts and their pairs | 2,000 | 326 | 0.5 | 60 |
+| the same | 20,000 | 326 | 4 | 530 |
+| 60 amounts and their pairs | 2,000 | 1,831 | 5 | 470 |
+| 49 amounts | 20,000 | 50 | 1 | 220 |
+| one category | 10,000 | 10,000 | 4 | 390 |
+
+Two shapes are still slow with this option:
+- Wider models, whose time can grow with the cube of the columns. On 3,000 rows, five crossed
+  categories with 6,300 columns take about 6 seconds, as do 12 crossed ones with two levels each.
+- Columns that are redundant only by very long weights, as with the pairs of amounts that copy each
+  other in all but a few dozen rows. Among 25 amounts on 2,000 rows, 3 copies that differ in 50 rows
+  take 3 seconds, 6 that differ in 100 take 7, and 12 that differ in 100 take 10 to 15. Totals,
+  zeros and amounts that belong to a district aren't slow.
 
 **fits** says whether two models fit the same values on a table, or one is nested in the other.
 
@@ -133,10 +148,15 @@ columns, and the two fit the same values if each is nested in the other.
 - It refuses whatever `columns` would, and also formulas whose responses differ, and a number with a
   nonzero digit more than 400 places before or after the point.
 
-20,000 rows of amounts such as `1234.56`, with 50 columns in each model, take 1 to 5 seconds and up
-to 500 MB. Wider models and longer numbers cost much more. A category with 2,000 levels in both
-models takes about 8 seconds and 1.5 GB, and twice the levels need four times the memory. With 800
-digits in every cell, 10 columns in each model take a second, and 20 take 15.
+20,000 rows of unrelated amounts such as `1234.56`, with 50 columns in each model, take 1 to 5
+seconds and up to 500 MB. These shapes are slow in `fits`, even where `--drop-redundant` is quick:
+- Amounts that belong to a district, and their products. At that same size, they take 7 to 12 seconds.
+- Many amounts and their pairs. On 2,000 rows, 15 of them (121 columns) take 4 seconds, and 25 (326
+  columns) take 5 to 8 minutes.
+- Many crossed categories. Five of them, with 3,360 columns on 3,000 rows, take 8 minutes and 1 GB.
+- A category with thousands of levels. 2,000 in both models take about 10 seconds and 1.5 GB, and
+  twice the levels need four times the memory.
+- Long numbers. With 800 digits in every cell, 10 columns in each model take a second, and 20 take 15.
 
 The exit code is 0 for success, 1 if `compare` or `fits` finds that the models differ, 2 for a
 mistake in the input, and 3 if the output couldn't be written. A closed pipe, as with `| head`, ends
@@ -204,6 +224,9 @@ of memory. They also leave out these steps, so each rule below relies on tests f
 - Only redundant columns are left out, and all of them are, except those with a category's baseline.
   So a printed column may still be redundant.
 - The printed columns reproduce every column that was left out.
+- Nothing is rounded or left to chance. It works modulo primes to find the redundant columns, and
+  checks each of those exactly on every run. If that fails, it tries other primes. That it gets to
+  an answer, and how soon, is only tested.
 
 **Proved of the table,** when it's accepted: no later row repeats the header.
 
@@ -233,6 +256,7 @@ to be the same model. If your own formula is shorter once it's tidied, that's pr
 - Parsing a formula, including precedence and the meaning of `0`, and writing one back.
 - That the check of a compact formula passes, and that tidying doesn't lengthen the original.
 - That a refused table gives exit code 2, and prints nothing to standard output.
+- Finding the stray names and the lost squares, and refusing or warning of them.
 - That the baseline is the first level in sorted order, if you don't choose one.
 - That `columns` and `fits` refuse nothing that they should accept.
 - That a heading names the right variables and levels, and the order of terms and of columns.

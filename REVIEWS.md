@@ -1,5 +1,8 @@
 # Reviews
 
+These describe the program as it was on each date. All of their questions have been settled, and
+`--drop-redundant` is now quick on both of its inputs below. `fits` is as slow as it was.
+
 ## 2027-01-08, of b5792c0
 
 I found one bug, which is slowness, and no wrong term, cell or verdict.
