@@ -73,6 +73,48 @@ test "expand points out what has no effect" with scenarios {
   })
 }
 
+test "expand shows a stray name and a lost square in its steps, with no warning" with scenarios {
+  formula = "income ~ 0 + (aid + region + sex)^2 - sex:region + aid^2 - wave"
+  with_tool(() => {
+    expect run_command("expand '{formula}'") == printed("""
+      income ~ 0 + aid + region + sex + aid:region + aid:sex
+
+      income is explained by 5 terms:
+        aid         aid alone
+        region      region alone
+        sex         sex alone
+        aid:region  aid and region combined: the effect of one depends on the other
+        aid:sex     aid and sex combined: the effect of one depends on the other
+
+      From left to right:
+        + 1 (implied)             adds 1
+        - 1                       removes 1
+        + (aid + region + sex)^2  adds aid, region, sex, aid:region, aid:sex, region:sex
+        - sex:region              removes region:sex
+        + aid^2                   adds nothing (already there: aid)
+        - wave                    removes nothing (not there: wave)
+
+      Note: ^ combines different terms, so x^2 is just x. To square x, give its square a column.
+      """)
+  })
+}
+
+test "expand has no note for a name that's repeated without a ^" with scenarios {
+  with_tool(() => {
+    expect run_command("expand aid:region:aid") == printed("""
+      ~ 1 + aid:region
+
+      The response is explained by 2 terms:
+        1           the intercept, a constant for every row
+        aid:region  aid and region combined: the effect of one depends on the other
+
+      From left to right:
+        + 1 (implied)     adds 1
+        + aid:region:aid  adds aid:region
+      """)
+  })
+}
+
 test "compare sees through how a model is written" with scenarios {
   with_tool(() => {
     expect run_command("compare 'y ~ (b + a)^2 - b' 'y ~ b:a + a + 1'")
@@ -106,6 +148,23 @@ test "compare lists the differences, and exits with 1" with scenarios {
     }
 
     expect run_command("compare a 'a +'").exit_code == 2
+  })
+}
+
+test "compare lists different responses along with different terms" with scenarios {
+  with_tool(() => {
+    expect run_command("compare 'income ~ aid*region' '`net income` ~ 0 + region:aid + aid + sex'")
+      == CommandResult {
+        exit_code: 1,
+        stdout: """
+          The models are different:
+            responses           income in the first, `net income` in the second
+            only in the first   1, region
+            only in the second  sex
+            in both             aid, aid:region
+
+          """,
+      }
   })
 }
 
@@ -380,6 +439,36 @@ test "columns explains why each baseline is kept or omitted" with scenarios {
         aid:region  aid:region[east], aid:region[north], aid:region[south]
                     keeps the baseline of region, since aid is absent
       """)
+  })
+}
+
+test "--explain follows the table's options, and warns of an overlap" with scenarios {
+  formula = "income ~ 0 + region + wave + aid + aid:region"
+  options = "--category wave --baseline region=south --explain"
+  with_tool(() => {
+    write_file(
+      "survey.csv",
+      "income,aid,region,wave\n210,10,north,10\n340,0,south,2\n185,2.5,east,2\n260,7.25,south,10\n",
+    )
+    expect run_command("columns '{formula}' survey.csv {options}") == CommandResult {
+      stderr: warned(["the columns of region and wave overlap, so a fit has no unique answer"]),
+      stdout: """
+        Variables:
+          aid     numeric
+          region  a category: south (baseline), east, north
+          wave    a category: 2 (baseline), 10
+
+        8 columns of 4 rows:
+          aid         aid
+          region      region[south], region[east], region[north]
+                      keeps the baseline of region, since the intercept is absent
+          wave        wave[2], wave[10]
+                      keeps the baseline of wave, since the intercept is absent
+          aid:region  aid:region[east], aid:region[north]
+                      omits the baseline of region, since aid is present
+
+        """,
+    }
   })
 }
 
@@ -664,6 +753,26 @@ test "--drop-redundant has no tolerance" with scenarios {
   })
 }
 
+test "--drop-redundant isn't misled by a difference that's a multiple of a prime" with scenarios {
+  input = "paid,planned,total\n1,1,2\n2,2147483649,2147483651\n3,3,6\n"
+  with_tool(() => {
+    expect run_command("columns 'y ~ 0 + paid + planned + total' - --drop-redundant", input)
+      == left_out("total", "paid,planned\n1,1\n2,2147483649\n3,3")
+  })
+}
+
+test "--drop-redundant quotes a heading that has a comma" with scenarios {
+  input = "aid,region\n0,east\n0,north\n4.50,\"south, coast\"\n"
+  with_tool(() => {
+    expect run_command("columns 'y ~ 0 + aid:region' - --drop-redundant", input) == CommandResult {
+      stdout: "aid:region[east],\"aid:region[south, coast]\"\n0,0\n0,0\n0,4.5\n",
+      stderr: warned([
+        "redundant, but kept as a baseline that no simpler term covers: aid:region[east]",
+      ]) + "formula: left out: aid:region[north]\n",
+    }
+  })
+}
+
 test "--drop-redundant works with the table's options" with scenarios {
   with_tool(() => {
     input = """
@@ -905,6 +1014,13 @@ test "a header is repeated in spite of a byte-order mark and spaces" with scenar
   })
 }
 
+test "a quoted repeat of the header is refused ahead of a mark and a short row" with scenarios {
+  input = "\"aid\",\"region\"\n10,north\nNA,south\n4\n\u{feff}\"aid\",\"region\"\n7,east\n"
+  with_tool(() => {
+    expect run_command("columns 'y ~ aid + region' -", input) == refused_repeat(5)
+  })
+}
+
 test "a row with only some of the headings in it is data" with scenarios {
   input = "treated,village\ntreated,Abu\ncontrol,village\ntreated,Cam\n"
   with_tool(() => {
@@ -975,6 +1091,16 @@ test "a bad formula is refused" with scenarios {
     expect run_command("expand '{"(".repeat(501)}'")
       == refused("parentheses are nested more than 500 deep")
     expect run_command("expand").exit_code == 2
+  })
+}
+
+test "a function in a formula is refused" with scenarios {
+  with_tool(() => {
+    expect run_command("compact 'income ~ region + log(aid)'") == refused("""
+      expected an operator. Functions such as log(x) aren't supported
+        income ~ region + log(aid)
+                             ^
+      """)
   })
 }
 
