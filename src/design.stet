@@ -185,6 +185,12 @@ pub spec fn all_columns(blocks: [Block]) -> [(Term, Column)] {
   all_columns(blocks[..blocks.size - 1]) + last.columns.map(column => (last.term, column))
 }
 
+pub fn column_count(blocks: [Block]) -> Size {
+  claim result == all_columns(blocks).size
+
+  blocks.sum(block => block.columns.size)
+}
+
 // The items that `stays` is true for, in the same order.
 pub spec fn selection<T: Exact>(items: [T], stays: [Bool]) -> [T] {
   last = items.last() else return []

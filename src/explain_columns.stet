@@ -28,7 +28,7 @@ pub fn report(terms: Set<Term>, blocks: [Block], sheet: Dataset) -> Text {
     }
   }
 
-  width = blocks.sum(block => block.columns.size).with_noun("column", "columns")
+  width = design.column_count(blocks).with_noun("column", "columns")
   sections.push(wording.section("{width} of {sheet.row_count.with_noun("row", "rows")}:", rows))
   sections.join("\n")
 }

@@ -2,49 +2,20 @@
 import big { Integer }
 import ./dataset { Dataset }
 import ./design { Block, Column, all_columns }
-import ./independence
+import ./elimination { cancels, is_reproduced }
+import ./integers
 import ./linear { Weights }
 import ./model
-import ./number { Number }
-import ./numeral { Value }
 import ./span { Span }
-import ./sparse
 import ./term { Term }
 import ./wording
 
 part proofs/fits
 
-// A cell's digits may lie this far before or after the point. The limit comes from the owner.
-pub const most_places = 400
-
 // What's known of one column of a model.
 pub data Finding { term: Term, heading: Text, is_redundant: Bool, is_fit_by_other: Bool }
 
 pub data Fit { row_count: Size, first: List<Finding>, second: List<Finding>, joint_rank: Size }
-
-pub spec fn row_of(columns: [(Term, Column)], sheet: Dataset, row: Int) -> [Value] {
-  columns.map(((term, column)) => design.cell_value(column.factors, term.variables, sheet, row))
-}
-
-// Whether the columns' weighted sum is zero in each of the first `count` rows.
-pub spec fn cancels(weights: [Int], columns: [(Term, Column)], sheet: Dataset, count: Int) -> Bool {
-  every row in 0..count { linear.sums_to_zero(weights, row_of(columns, sheet, row)) }
-}
-
-// Whether some weighted sum of the columns in `from..to` equals the one at `at`, in every row.
-pub spec fn is_reproduced(
-  columns: [(Term, Column)],
-  at: Int,
-  from: Int,
-  to: Int,
-  sheet: Dataset,
-) -> Bool {
-  any weights: Weights {
-    weights.of.size == columns.size
-      and linear.isolates(weights.of, at, from, to)
-      and cancels(weights.of, columns, sheet, sheet.row_count)
-  }
-}
 
 // Whether each model reproduces every column of the other.
 pub spec fn fit_same_values(first: [Block], second: [Block], sheet: Dataset) -> Bool {
@@ -71,7 +42,7 @@ pub spec fn are_findings(
   }
 }
 
-// `sheet` has to have the variables of both models, within `most_places`.
+// `sheet` has to have the variables of both models, within `elimination.most_places`.
 pub fn fit(first: [Block], second: [Block], sheet: Dataset) -> Fit {
   spec columns = all_columns(first) + all_columns(second)
   claim result.is_same() == fit_same_values(first, second, sheet)
@@ -82,8 +53,8 @@ pub fn fit(first: [Block], second: [Block], sheet: Dataset) -> Fit {
   claim result.joint_rank
     == range_list(0, columns.size).count(at => not is_reproduced(columns, at, 0, at, sheet))
 
-  middle = column_count(first)
-  width = middle + column_count(second)
+  middle = design.column_count(first)
+  width = middle + design.column_count(second)
   proof columns_of_both(first, second)
   both = span_of_table(first + second, width, sheet)
 
@@ -106,32 +77,6 @@ pub fn fit(first: [Block], second: [Block], sheet: Dataset) -> Fit {
   found
 }
 
-// Says of each column whether it's redundant. `sheet` has to be within `most_places`.
-pub fn redundancies(blocks: [Block], sheet: Dataset) -> List<Bool> {
-  claim result.size == all_columns(blocks).size and every at in 0..result.size {
-    result[at] == is_reproduced(all_columns(blocks), at, 0, at, sheet)
-  }
-
-  var rows = Set<sparse.Row>()
-  for at in 0..sheet.row_count {
-    invariant are_rows_of(rows.keys(), all_columns(blocks), sheet, at)
-
-    row = sparse.row_of(whole_row(blocks, sheet, at))
-    spec before = rows.keys()
-    rows.add(row)
-    proof are_rows_of_one_more(before, rows.keys(), row, all_columns(blocks), sheet, at)
-  }
-
-  independence.redundancies(rows.into_list(), column_count(blocks))
-}
-
-fn column_count(blocks: [Block]) -> Size {
-  claim result == all_columns(blocks).size
-
-  blocks.sum(block => block.columns.size)
-}
-
-// Multiplying a row by a power of ten doesn't change which of its weighted sums are zero.
 fn span_of_table(blocks: [Block], width: Size, sheet: Dataset) -> Span {
   proved require width == all_columns(blocks).size
   claim result.width() == width and result.from == 0 and result.to == width
@@ -142,22 +87,13 @@ fn span_of_table(blocks: [Block], width: Size, sheet: Dataset) -> Span {
     invariant all.width() == width and all.from == 0 and all.to == width
     invariant stands_for(all.rows, all_columns(blocks), sheet, at)
 
-    row = whole_row(blocks, sheet, at)
+    row = elimination.whole_row(blocks, sheet, at)
     spec before = all.rows
     if not all.agrees_with(row) { all.add_row(row) }
     proof stands_for_one_more(before, all.rows, row, all_columns(blocks), sheet, at)
   }
 
   all
-}
-
-fn whole_row(blocks: [Block], sheet: Dataset, row: Int) -> List<Integer> {
-  claim is_whole_row(result, all_columns(blocks), sheet, row)
-
-  numbers = design.value_row(blocks, sheet, row)
-  wholes = number.made_whole(numbers)
-  proof has_same_sums(wholes, numbers, all_columns(blocks), sheet, row)
-  wholes
 }
 
 fn findings(blocks: [Block], sheet: Dataset, own: Span, other: Span) -> List<Finding> {

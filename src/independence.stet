@@ -1,12 +1,12 @@
 // Finds, exactly, which columns of whole numbers are weighted sums of those before them.
 // Elimination modulo a prime shows that its pivots aren't, once each other column is shown exactly
-// to be one. Unlike a Span, it works out no long weights for the columns that turn out to be
-// independent.
+// to be one. So no long weights are worked out for the columns that turn out to be independent.
+// elimination.stet says why there's a second method.
 import big { Integer }
 import ./echelon { Echelon, Primes }
+import ./integers
 import ./lifting { Remainders }
 import ./linear { Weights }
-import ./span
 import ./sparse { Row }
 
 part proofs/independence
@@ -162,7 +162,7 @@ fn Search.is_over(self, rows: [Row], width: Int) -> Bool {
 
 fn reproduces(weights: [Integer], column: Int, rows: [Row]) -> Bool {
   claim if result {
-    shows(Weights { of: span.values(weights) }.of, column, weights.size, rows)
+    shows(Weights { of: integers.values(weights) }.of, column, weights.size, rows)
   }
 
   weights.find_last_where(weight => not weight.is_zero()) == column

@@ -9,6 +9,7 @@ import ./compact
 import ./compare
 import ./dataset { Dataset }
 import ./design { Block }
+import ./elimination
 import ./explain
 import ./explain_columns
 import ./fits
@@ -151,7 +152,7 @@ fn blocks_of(expanded: Model, sheet: Dataset) -> List<Block> {
 }
 
 fn check_places(sheet: Dataset, file: cli.FileOrDash) {
-  sheet.check_places(fits.most_places) catch problem {
+  sheet.check_places(elimination.most_places) catch problem {
     fail Refusal { message: "{source_name(file)}: {problem.message()}" }
   }
 }

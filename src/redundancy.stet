@@ -1,8 +1,10 @@
-// Leaves out the columns that add nothing to a fit on this table.
+// Leaves out the columns that add nothing to a fit on this table, for `--drop-redundant`.
 import ./dataset { Dataset }
 import ./design { Block, Column, all_columns, selection }
-import ./fits
+import ./elimination { cancels, is_reproduced, row_of }
+import ./independence
 import ./linear { Weights, dot }
+import ./sparse
 import ./term { Term }
 
 part proofs/redundancy
@@ -16,7 +18,7 @@ pub data Reduction {
 // Whether each column stays: it does if it's a baseline's, or those before it don't reproduce it.
 pub spec fn staying(columns: [(Term, Column)], sheet: Dataset) -> [Bool] {
   range_list(0, columns.size).map(at => {
-    columns[at].1.factors.has(design.baseline) or not fits.is_reproduced(columns, at, 0, at, sheet)
+    columns[at].1.factors.has(design.baseline) or not is_reproduced(columns, at, 0, at, sheet)
   })
 }
 
@@ -27,7 +29,7 @@ pub spec fn remains_of(remaining: [Block], blocks: [Block], sheet: Dataset) -> B
 
 // Whether some weighted sum of the columns equals `other`, in every row.
 pub spec fn reproduce(columns: [(Term, Column)], other: (Term, Column), sheet: Dataset) -> Bool {
-  fits.is_reproduced(columns + [other], columns.size, 0, columns.size, sheet)
+  is_reproduced(columns + [other], columns.size, 0, columns.size, sheet)
 }
 
 // Whether the remaining columns reproduce every column of `blocks` that isn't among them.
@@ -37,12 +39,12 @@ pub spec fn loses_nothing(remaining: [Block], blocks: [Block], sheet: Dataset) -
   }
 }
 
-// `sheet` has to have the model's variables, within `fits.most_places`.
+// `sheet` has to have the model's variables, within `elimination.most_places`.
 pub fn reduce(blocks: [Block], sheet: Dataset) -> Reduction {
   claim remains_of(result.blocks, blocks, sheet)
   claim loses_nothing(result.blocks, blocks, sheet)
 
-  is_redundant = fits.redundancies(blocks, sheet)
+  is_redundant = redundancies(blocks, sheet)
 
   // A model only has a baseline's column if no simpler term covers it, and then it has to stay.
   is_baseline =
@@ -62,4 +64,23 @@ pub fn reduce(blocks: [Block], sheet: Dataset) -> Reduction {
   }
 
   Reduction { blocks: design.select(blocks, stays), left_out, redundant_baselines }
+}
+
+// Says of each column whether it's redundant.
+fn redundancies(blocks: [Block], sheet: Dataset) -> List<Bool> {
+  claim result.size == all_columns(blocks).size and every at in 0..result.size {
+    result[at] == is_reproduced(all_columns(blocks), at, 0, at, sheet)
+  }
+
+  var rows = Set<sparse.Row>()
+  for at in 0..sheet.row_count {
+    invariant are_rows_of(rows.keys(), all_columns(blocks), sheet, at)
+
+    row = sparse.row_of(elimination.whole_row(blocks, sheet, at))
+    spec before = rows.keys()
+    rows.add(row)
+    proof are_rows_of_one_more(before, rows.keys(), row, all_columns(blocks), sheet, at)
+  }
+
+  independence.redundancies(rows.into_list(), design.column_count(blocks))
 }

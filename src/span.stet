@@ -1,6 +1,8 @@
 // Finds, exactly, which columns of whole numbers are weighted sums of others. It takes a row at a
 // time, and keeps a relation for each column that the rows so far haven't ruled out.
+// elimination.stet says why there's a second method.
 import big { Integer, Nat }
+import ./integers { divided, values }
 import ./linear { Weights, dot }
 
 part proofs/span
@@ -22,8 +24,6 @@ pub type Span {
   }
 
 pub spec fn Span.width(self) -> Int { @relations.size }
-
-pub spec fn values(integers: [Integer]) -> [Int] { integers.map(integer => integer.value()) }
 
 // Whether every row's weighted sum is zero.
 pub spec fn balances(weights: [Int], rows: Set<List<Integer>>) -> Bool {
@@ -269,12 +269,4 @@ fn Relation.in_lowest_terms(self) -> Relation {
   }
 
   Relation { weights }
-}
-
-pub fn divided(multiple: Integer, divisor: Integer) -> Integer {
-  claim divisor.value() != 0 and multiple.value() == result.value() * divisor.value()
-
-  division = multiple.div_rem_truncated(divisor) else panic("some of the numbers aren't zero")
-  if not division.remainder.is_zero() { panic("a common divisor leaves no remainder") }
-  division.quotient
 }

@@ -1,7 +1,7 @@
 // Rows of whole numbers with their zeros left out, since most of a wide model's cells are zero.
 import big { Integer, Nat }
+import ./integers
 import ./linear { Weights, dot }
-import ./span
 
 part proofs/sparse
 
@@ -37,7 +37,7 @@ pub spec fn are_independent(is_chosen: [Bool], rows: [Row]) -> Bool {
 pub fn row_of(values: [Integer]) -> Row {
   claim every weights: Weights {
     if weights.of.size == values.size {
-      sum(weights.of, result) == dot(weights.of, span.values(values))
+      sum(weights.of, result) == dot(weights.of, integers.values(values))
     }
   }
 
@@ -45,7 +45,7 @@ pub fn row_of(values: [Integer]) -> Row {
   for column, value in values {
     invariant every weights: Weights {
       if weights.of.size == values.size {
-        sum(weights.of, row) == dot(weights.of[..column], span.values(values)[..column])
+        sum(weights.of, row) == dot(weights.of[..column], integers.values(values)[..column])
       }
     }
 
@@ -57,17 +57,17 @@ pub fn row_of(values: [Integer]) -> Row {
 
 // Whether every row's weighted sum is exactly zero.
 pub fn is_balanced(rows: [Row], weights: [Integer]) -> Bool {
-  claim result == balances(span.values(weights), rows)
+  claim result == balances(integers.values(weights), rows)
 
   rows.all(row => weighted_sum(row, weights).is_zero())
 }
 
 fn weighted_sum(row: Row, weights: [Integer]) -> Integer {
-  claim result.value() == sum(span.values(weights), row)
+  claim result.value() == sum(integers.values(weights), row)
 
   var total = Integer.from_int(0)
   for at, entry in row {
-    invariant total.value() == sum(span.values(weights), row[..at])
+    invariant total.value() == sum(integers.values(weights), row[..at])
 
     weight = weights[entry.column]
     if not weight.is_zero() { total = total.add(weight.mul(entry.value)) }
@@ -134,7 +134,7 @@ fn in_lowest_terms(row: Row) -> Row {
 
   divisor = Integer.from_sign_and_magnitude(row[0].value.negative, common)
   smaller =
-    row.map(entry => Entry { column: entry.column, value: span.divided(entry.value, divisor) })
+    row.map(entry => Entry { column: entry.column, value: integers.divided(entry.value, divisor) })
   prove every weights: Weights {
     sum(weights.of, row) == sum(weights.of, smaller) * divisor.value()
   } by {

@@ -6,59 +6,6 @@ proof fn columns_of_both(first: [Block], second: [Block]) {
   if second.size > 0 { columns_of_both(first, second[..second.size - 1]) }
 }
 
-// Whether the same weights give zero for these whole numbers as for the table's row.
-spec fn is_whole_row(
-  wholes: [Integer],
-  columns: [(Term, Column)],
-  sheet: Dataset,
-  row: Int,
-) -> Bool {
-  wholes.size == columns.size and every weights: Weights {
-    if weights.of.size == columns.size {
-      linear.sums_to_zero(weights.of, row_of(columns, sheet, row))
-        == (linear.dot(weights.of, span.values(wholes)) == 0)
-    }
-  }
-}
-
-proof fn has_same_sums(
-  wholes: [Integer],
-  numbers: [Number],
-  columns: [(Term, Column)],
-  sheet: Dataset,
-  row: Int,
-) {
-  require design.are_values(numbers, columns, sheet, row)
-  require any unit: Int {
-    numeral.are_in_units(
-      wholes.map(whole => whole.value()),
-      numbers.map(each => each.value()),
-      unit,
-    )
-  }
-
-  claim is_whole_row(wholes, columns, sheet, row)
-
-  prove every unit: Int {
-    if numeral.are_in_units(
-      wholes.map(whole => whole.value()),
-      numbers.map(each => each.value()),
-      unit,
-    ) {
-      is_whole_row(wholes, columns, sheet, row)
-    }
-  } by {
-    prove every weights: Weights {
-      if weights.of.size == columns.size {
-        linear.sums_to_zero(weights.of, row_of(columns, sheet, row))
-          == (linear.dot(weights.of, span.values(wholes)) == 0)
-      }
-    } by {
-      linear.sums_in_any_unit(weights.of, span.values(wholes), row_of(columns, sheet, row), unit)
-    }
-  }
-}
-
 // Whether the same weights give zero in all of these rows as in the table's first `count`.
 spec fn stands_for(
   rows: Set<List<Integer>>,
@@ -81,11 +28,13 @@ proof fn stands_for_one_more(
   sheet: Dataset,
   at: Int,
 ) {
-  require at >= 0, stands_for(before, columns, sheet, at), is_whole_row(row, columns, sheet, at)
+  require at >= 0,
+    stands_for(before, columns, sheet, at),
+    elimination.is_whole_row(row, columns, sheet, at)
   require every weights: Weights {
     if weights.of.size == columns.size {
       span.balances(weights.of, after)
-        == (span.balances(weights.of, before) and linear.dot(weights.of, span.values(row)) == 0)
+        == (span.balances(weights.of, before) and linear.dot(weights.of, integers.values(row)) == 0)
     }
   }
 
@@ -121,43 +70,4 @@ proof fn same_when_all_are_fit(found: Fit, first: [Block], second: [Block], shee
   require are_findings(found.second, columns, found.first.size, 0, found.first.size, sheet)
 
   claim found.is_same() == fit_same_values(first, second, sheet)
-}
-
-// Whether the same weights give zero in all of these sparse rows as in the table's first `count`.
-spec fn are_rows_of(
-  rows: [sparse.Row],
-  columns: [(Term, Column)],
-  sheet: Dataset,
-  count: Int,
-) -> Bool {
-  every weights: Weights {
-    if weights.of.size == columns.size {
-      sparse.balances(weights.of, rows) == cancels(weights.of, columns, sheet, count)
-    }
-  }
-}
-
-proof fn are_rows_of_one_more(
-  before: [sparse.Row],
-  after: [sparse.Row],
-  row: sparse.Row,
-  columns: [(Term, Column)],
-  sheet: Dataset,
-  at: Int,
-) {
-  require at >= 0, are_rows_of(before, columns, sheet, at)
-  require every other: sparse.Row { after.has(other) == (other == row or before.has(other)) }
-  require every weights: Weights {
-    if weights.of.size == columns.size {
-      linear.sums_to_zero(weights.of, row_of(columns, sheet, at))
-        == (sparse.sum(weights.of, row) == 0)
-    }
-  }
-
-  claim are_rows_of(after, columns, sheet, at + 1)
-
-  prove every weights: Weights {
-    sparse.balances(weights.of, after)
-      == (sparse.balances(weights.of, before) and sparse.sum(weights.of, row) == 0)
-  }
 }

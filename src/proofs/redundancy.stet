@@ -9,7 +9,7 @@ proof fn baselines_line_up(blocks: [Block]) {
 
 spec fn only_redundant_go(columns: [(Term, Column)], stays: [Bool], sheet: Dataset) -> Bool {
   stays.size == columns.size
-    and every at in 0..columns.size { stays[at] or fits.is_reproduced(columns, at, 0, at, sheet) }
+    and every at in 0..columns.size { stays[at] or is_reproduced(columns, at, 0, at, sheet) }
 }
 
 proof fn nothing_is_lost(columns: [(Term, Column)], stays: [Bool], sheet: Dataset) {
@@ -52,7 +52,7 @@ spec fn shows_redundant(
 ) -> Bool {
   weights.size == columns.size
     and linear.isolates(weights, at, 0, at)
-    and fits.cancels(weights, columns, sheet, sheet.row_count)
+    and cancels(weights, columns, sheet, sheet.row_count)
 }
 
 // The weights that reproduce a column may use others that are left out too, but only before `end`.
@@ -97,11 +97,11 @@ proof fn substitute(
 
 // A row's values, as whole numbers of one unit.
 spec fn counts_of(columns: [(Term, Column)], sheet: Dataset, row: Int, unit: Int) -> [Int] {
-  linear.counts(fits.row_of(columns, sheet, row), unit)
+  linear.counts(row_of(columns, sheet, row), unit)
 }
 
 spec fn unit_of(columns: [(Term, Column)], sheet: Dataset, row: Int) -> Int {
-  linear.lowest_place(fits.row_of(columns, sheet, row))
+  linear.lowest_place(row_of(columns, sheet, row))
 }
 
 proof fn difference_cancels(
@@ -112,12 +112,12 @@ proof fn difference_cancels(
   columns: [(Term, Column)],
   sheet: Dataset,
 ) {
-  require a.size == columns.size, fits.cancels(a, columns, sheet, sheet.row_count)
-  require b.size == columns.size, fits.cancels(b, columns, sheet, sheet.row_count)
-  claim fits.cancels(linear.difference(a, x, b, y), columns, sheet, sheet.row_count)
+  require a.size == columns.size, cancels(a, columns, sheet, sheet.row_count)
+  require b.size == columns.size, cancels(b, columns, sheet, sheet.row_count)
+  claim cancels(linear.difference(a, x, b, y), columns, sheet, sheet.row_count)
 
   prove every row in 0..sheet.row_count {
-    linear.sums_to_zero(linear.difference(a, x, b, y), fits.row_of(columns, sheet, row))
+    linear.sums_to_zero(linear.difference(a, x, b, y), row_of(columns, sheet, row))
   } by {
     linear.dot_of_difference(
       a,
@@ -160,7 +160,7 @@ proof fn remaining_reproduce(
   prove every row in 0..sheet.row_count {
     linear.sums_to_zero(
       fewer_weights(weights, stays, at),
-      fits.row_of(remaining + [columns[at]], sheet, row),
+      row_of(remaining + [columns[at]], sheet, row),
     )
   } by {
     row_still_cancels(columns, stays, sheet, at, weights, row)
@@ -185,10 +185,10 @@ proof fn row_still_cancels(
   require weights.size == columns.size,
     0 <= at < columns.size,
     uses_only_remaining(weights, stays, at)
-  require linear.sums_to_zero(weights, fits.row_of(columns, sheet, row))
+  require linear.sums_to_zero(weights, row_of(columns, sheet, row))
   claim linear.sums_to_zero(
     fewer_weights(weights, stays, at),
-    fits.row_of(selection(columns, stays) + [columns[at]], sheet, row),
+    row_of(selection(columns, stays) + [columns[at]], sheet, row),
   )
 
   spec unit = unit_of(columns, sheet, row)
@@ -200,7 +200,7 @@ proof fn row_still_cancels(
   linear.sums_in_any_unit(
     fewer_weights(weights, stays, at),
     counts_of(fewer, sheet, row, unit),
-    fits.row_of(fewer, sheet, row),
+    row_of(fewer, sheet, row),
     unit,
   )
 }
@@ -219,10 +219,10 @@ proof fn sum_of_selection(
   spec counts = counts_of(columns, sheet, row, unit)
 
   require weights.size == columns.size, uses_only_remaining(weights, stays, at)
-  require every value in fits.row_of(columns, sheet, row) { unit <= value.place }
+  require every value in row_of(columns, sheet, row) { unit <= value.place }
 
   claim selection(weights, stays).size == remaining.size
-  claim every value in fits.row_of(remaining, sheet, row) { unit <= value.place }
+  claim every value in row_of(remaining, sheet, row) { unit <= value.place }
   claim dot(weights, counts)
     == dot(selection(weights, stays), counts_of(remaining, sheet, row, unit))
       + if at < columns.size { weights[at] * counts[at] } else { 0 }
@@ -232,9 +232,9 @@ proof fn sum_of_selection(
     sum_of_selection(columns[..last], stays, sheet, at, weights[..last], row, unit)
     prove counts_of(columns[..last], sheet, row, unit) == counts[..last]
     if stays[last] {
-      prove fits.row_of(remaining, sheet, row)
-        == fits.row_of(selection(columns[..last], stays), sheet, row)
-          + [fits.row_of(columns, sheet, row)[last]]
+      prove row_of(remaining, sheet, row)
+        == row_of(selection(columns[..last], stays), sheet, row)
+          + [row_of(columns, sheet, row)[last]]
       prove counts_of(remaining, sheet, row, unit)
         == counts_of(selection(columns[..last], stays), sheet, row, unit) + [counts[last]]
     }
@@ -247,5 +247,44 @@ proof fn as_many_remain(weights: [Int], columns: [(Term, Column)], stays: [Bool]
 
   if columns.size > 0 {
     as_many_remain(weights[..weights.size - 1], columns[..columns.size - 1], stays)
+  }
+}
+
+// Whether the same weights give zero in all of these sparse rows as in the table's first `count`.
+spec fn are_rows_of(
+  rows: [sparse.Row],
+  columns: [(Term, Column)],
+  sheet: Dataset,
+  count: Int,
+) -> Bool {
+  every weights: Weights {
+    if weights.of.size == columns.size {
+      sparse.balances(weights.of, rows) == cancels(weights.of, columns, sheet, count)
+    }
+  }
+}
+
+proof fn are_rows_of_one_more(
+  before: [sparse.Row],
+  after: [sparse.Row],
+  row: sparse.Row,
+  columns: [(Term, Column)],
+  sheet: Dataset,
+  at: Int,
+) {
+  require at >= 0, are_rows_of(before, columns, sheet, at)
+  require every other: sparse.Row { after.has(other) == (other == row or before.has(other)) }
+  require every weights: Weights {
+    if weights.of.size == columns.size {
+      linear.sums_to_zero(weights.of, row_of(columns, sheet, at))
+        == (sparse.sum(weights.of, row) == 0)
+    }
+  }
+
+  claim are_rows_of(after, columns, sheet, at + 1)
+
+  prove every weights: Weights {
+    sparse.balances(weights.of, after)
+      == (sparse.balances(weights.of, before) and sparse.sum(weights.of, row) == 0)
   }
 }
