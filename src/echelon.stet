@@ -111,8 +111,8 @@ simd fn clear(edit row: [u32], own: [u32], pivot: Int, prime: Prime) {
 }
 
 // This is Shoup's method, which needs no division, so that `clear` can do many columns at once. The
-// quotient is at most one too small, so `rest` is below twice the prime, and its low 32 bits are
-// all.
+// quotient is at most one too small, so `rest` is below twice the prime. That fits in 32 bits, so
+// the wrapping arithmetic loses nothing.
 inline fn minus_product(value: u32, other: u32, factor: u32, ratio: u32, prime: u32) -> u32 {
   proved require 2 <= prime < 1 << 31, ratio == Int(factor) * (1 << 32) / prime
   claim is_congruent(result, Int(value) - Int(factor) * other, prime)

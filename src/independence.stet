@@ -32,7 +32,7 @@ pub fn redundancies(take rows: List<Row>, width: Size) -> List<Bool> {
   var primes = Primes.new()
   loop {
     found = Echelon.of(rows, width, primes.next())
-    if find_weights(rows, found, left_after_counting(rows, found), edit primes) {
+    if confirm_redundant(rows, found, left_after_counting(rows, found), edit primes) {
       proof no_pivot_is_redundant(found.is_pivot, rows)
       return found.is_pivot.map(is_pivot => not is_pivot)
     }
@@ -114,7 +114,7 @@ type Search { column: Int, weights: Remainders }
 
 // Takes more and more primes, until each of the columns has exact weights that reproduce it.
 // Returns false if one of the primes turns out to be misleading.
-fn find_weights(rows: [Row], first: Echelon, columns: [Int], edit primes: Primes) -> Bool {
+fn confirm_redundant(rows: [Row], first: Echelon, columns: [Int], edit primes: Primes) -> Bool {
   claim if result {
     every column in columns { is_redundant(column, first.is_pivot.size, rows) }
   }
@@ -125,18 +125,18 @@ fn find_weights(rows: [Row], first: Echelon, columns: [Int], edit primes: Primes
     invariant are_found_or_open(columns[..at], open, width, rows)
 
     search = Search { column, weights: Remainders.new(first.relation(column), first.prime) }
-    if not search.is_over(rows, width) { open.push(search) }
+    if not search.has_weights_for(rows, width) { open.push(search) }
   }
 
   if open.is_empty() { return true }
 
-  // These rows decide the weights, so weights that suit them have to suit the rest.
+  // These rows gave the pivots, so they're enough to decide the weights.
   deciding = first.sources.map(at => rows[at])
   var prime_count = 1
   while not open.is_empty() {
     invariant are_found_or_open(columns, open, width, rows)
 
-    if open[open.size - 1].is_over(deciding, width) { return false }
+    if open[open.size - 1].shows_misleading_prime(deciding, width) { return false }
 
     // A guess costs more than a prime does once the weights are long, so it's made ever less often.
     for _ in 0..prime_count.ceil_div(2) {
@@ -147,14 +147,21 @@ fn find_weights(rows: [Row], first: Echelon, columns: [Int], edit primes: Primes
       prime_count += 1
     }
 
-    // The first search that isn't over needs more primes, so the others can wait for those too.
-    while open.last()?.is_over(rows, width) == true { _ = open.pop() }
+    // The first search that still has no weights needs more primes, so the others can wait too.
+    while open.last()?.has_weights_for(rows, width) == true { _ = open.pop() }
   }
 
   true
 }
 
-fn Search.is_over(self, rows: [Row], width: Int) -> Bool {
+// Call this on a search whose guess has just failed on the whole table. Weights that suit the
+// deciding rows would suit every row, unless the first prime hid a pivot among the others.
+fn Search.shows_misleading_prime(self, deciding: [Row], width: Int) -> Bool {
+  @has_weights_for(deciding, width)
+}
+
+// Whether the weights that it would guess now reproduce its column exactly, in these rows.
+fn Search.has_weights_for(self, rows: [Row], width: Int) -> Bool {
   claim if result { is_redundant(@column, width, rows) }
 
   @weights.guess() is some(weights) and weights.size == width and reproduces(weights, @column, rows)
