@@ -3,7 +3,12 @@ import csv
 import unicode
 import ./level_order
 import ./number { Number }
-import ./syntax { cleaned, name_text }
+import ./syntax { cleaned }
+import ./table_meaning {
+  declares, has_cell, header_and_rows, is_column, is_mark, is_missing, is_number, is_repeat,
+  is_written_as, names_level, obeys, rows_below, rows_of,
+}
+import ./table_problem { Cell, Problem }
 
 part proofs/dataset
 
@@ -61,45 +66,6 @@ pub data Choices {
   not_missing: List<(Text, Text)> = [],
 }
 
-pub type Problem =
-  | no_rows
-  | repeated_header(line: Int)
-  | no_column(name: Text)
-  | two_columns(name: Text)
-  | two_baselines(name: Text)
-  | no_level(name: Text, level: Text)
-  | missing_value(name: Text, cell: Cell)
-  | formatted_amount(name: Text, cell: Cell)
-  | mixed_values(name: Text, numeral: Cell, word: Cell)
-  | too_many_places(name: Text, line: Int, places: Int)
-
-pub data Cell { line: Int, text: Text }
-
-pub fn Problem.message(self) -> Text {
-  match self {
-    :no_rows => "the table has no rows of data"
-    :repeated_header(line) =>
-      "line {line} repeats the header. Delete it, or if it's data, rename a heading"
-    :no_column(name) => "the table has no column called {name_text(name)}"
-    :two_columns(name) => "the table has more than one column called {name_text(name)}"
-    :two_baselines(name) => "{name_text(name)} is given more than one baseline"
-    :no_level(name, level) =>
-      "{name_text(name)} is never \"{level}\", so that can't be its baseline"
-    :missing_value(name, cell) if cell.text.is_empty() =>
-      "line {cell.line}: {name_text(name)} has no value"
-    :missing_value(name, cell) =>
-      "line {cell.line}: {name_text(name)} is \"{cell.text}\", which means missing. "
-        + "If it's a level, say so with --not-missing NAME=TEXT"
-    :formatted_amount(name, cell) =>
-      "line {cell.line}: {name_text(name)} is \"{cell.text}\", which looks like an amount. "
-        + "Write plain numbers, or if it's a level, name the column with --category"
-    :mixed_values(name, numeral, word) => "{name_text(name)} is a number on line {numeral.line}, but \"{word.text}\" on line {word.line}. "
-      + "If it's a category, name the column with --category"
-    :too_many_places(name, line, places) =>
-      "line {line}: {name_text(name)} has a digit more than {places} places from the point"
-  }
-}
-
 // What other programs write for a missing value. As a level, NA could also be Namibia.
 const missing_marks: List<Text> = ["NA", "N/A", "#N/A", "NaN", "NULL", "."]
 
@@ -109,22 +75,11 @@ fn is_missing_mark(text: Str) -> Bool {
   missing_marks.any(mark => text.bytes.equals_no_case_ascii(mark))
 }
 
-// The claims have their own list, so that a slip in the code's is caught.
-spec fn is_mark(text: Str) -> Bool {
-  lowered = text.lower_ascii()
-  lowered == "na"
-    or lowered == "n/a"
-    or lowered == "#n/a"
-    or lowered == "nan"
-    or lowered == "null"
-    or lowered == "."
-}
-
 // The last three are Arabic's percent sign, decimal point and thousands separator.
 const amount_marks: List<Char> = ['.', ',', '\'', '%', '\u{66a}', '\u{66b}', '\u{66c}']
 
 // Whether a person would read a number here, as in 1,200, $5 or 12%, although we don't.
-fn is_formatted_amount(text: Str) -> Bool {
+pub fn is_formatted_amount(text: Str) -> Bool {
   unsigned = text.strip_prefix("-") else text.strip_prefix("\u{2212}") else text.trim_prefix("+")
   unsigned.chars.all(c => can_be_in_amount(c))
     and unsigned.chars.any(c => unicode.is_digit(c))
@@ -136,100 +91,11 @@ fn can_be_in_amount(c: Char) -> Bool {
     or unicode.category(c) is :decimal_number | :currency_symbol | :space_separator
 }
 
-// The header and then each row. The csv library says where a line ends, and what its cells are.
-spec fn rows_of(text: [u8]) -> List<List<List<u8>>> { header_and_rows(csv.without_bom(text, true)) }
-
-// The header is the first line that isn't blank.
-spec fn header_and_rows(text: [u8]) -> List<List<List<u8>>> {
-  decreases text.size
-
-  (cells, rest) = (csv.cells_of(text, ','), csv.after_records(text, ',', true, 1))
-  if rest.size >= text.size { return [] }
-  if is_blank(cells) { header_and_rows(rest) } else { [cells] + rows_below(cells.size, rest) }
-}
-
-// Every line is a row, unless it's blank and so too short for a header of this width.
-spec fn rows_below(width: Int, text: [u8]) -> List<List<List<u8>>> {
-  decreases text.size
-
-  (cells, rest) = (csv.cells_of(text, ','), csv.after_records(text, ',', true, 1))
-  if rest.size >= text.size { return [] }
-  if is_blank(cells) and width > 1 { return rows_below(width, rest) }
-  [cells] + rows_below(width, rest)
-}
-
-spec fn is_blank(cells: [List<u8>]) -> Bool { cells.size == 1 and cells[0].size == 0 }
-
-// Whether `text` is what's written in a row's cell, once that's trimmed and composed.
-spec fn has_cell(row: [List<u8>], position: Int, text: Text) -> Bool {
-  0 <= position < row.size and any written: Text {
-    written.bytes == row[position] and is_written_as(text, written)
-  }
-}
-
-// Whether each of the variable's values is that of its own row's cell, under the heading `name`.
-spec fn Variable.is_column(self, name: Text, rows: [List<List<u8>>]) -> Bool {
-  rows.size > 0 and any position: Int {
-    has_cell(rows[0], position, name) and every row in 0..rows.size - 1 {
-      any text: Text {
-        has_cell(rows[row + 1], position, text) and @holds(row, text)
-      }
-    }
-  }
-}
-
-// Whether each of the row's cells is the header's, with or without a byte-order mark at its start.
-spec fn is_repeat(row: [List<u8>], header: [List<u8>]) -> Bool {
-  row.size == header.size and every at in 0..row.size {
-    any text: Text {
-      has_cell(header, at, text)
-        and (has_cell(row, at, text) or has_cell([csv.without_bom(row[at], at == 0)], 0, text))
-    }
-  }
-}
-
 // Whether the dataset has each of the table's rows, and each of these columns.
 pub spec fn Dataset.is_read_from(self, text: [u8], names: [Text]) -> Bool {
   @row_count == rows_of(text).size - 1 and every name in names {
-    @variables.get(name) is some(variable) and variable.is_column(name, rows_of(text))
+    @variables.get(name) is some(variable) and is_column(variable, name, rows_of(text))
   }
-}
-
-// A column that the choices name is a category, with its chosen baseline first. Any other can only
-// be a category if it's all words, and an amount isn't one. A mark is a level only if they name it
-// for this very column.
-spec fn Variable.obeys(self, name: Text, choices: Choices) -> Bool {
-  match self {
-    :numeric(_) => not choices.declares(name)
-    :category(category) => (choices.declares(name) or every level in category.levels {
-      not is_number(level) and not is_formatted_amount(level)
-    })
-      and (every level in category.levels {
-        not is_missing(level, choices.names_level(name, level))
-      })
-      and every choice in choices.baselines {
-        if is_written_as(name, choice.0) { is_written_as(category.levels[0], choice.1) }
-      }
-  }
-}
-
-spec fn Choices.declares(self, name: Text) -> Bool {
-  (any written in @categories { is_written_as(name, written) })
-    or (any choice in @baselines { is_written_as(name, choice.0) })
-    or any choice in @not_missing { is_written_as(name, choice.0) }
-}
-
-spec fn Choices.names_level(self, name: Text, level: Text) -> Bool {
-  (any choice in @baselines {
-    is_written_as(name, choice.0) and is_written_as(level, choice.1)
-  })
-    or any choice in @not_missing {
-      is_written_as(name, choice.0) and is_written_as(level, choice.1)
-    }
-}
-
-spec fn is_written_as(text: Text, written: Text) -> Bool {
-  cleaned(written) returns _ and cleaned(written) == text
 }
 
 // The table has to have a column for each `stray` name too, but those aren't read.
@@ -244,7 +110,7 @@ pub fn read(text: Str, names: [Text], choices: Choices, stray: [Text] = []) -> D
   // Each choice reaches the column that it names.
   claim if succeeds {
     every name in names {
-      result.variables.get(name) is some(variable) and variable.obeys(name, choices)
+      result.variables.get(name) is some(variable) and obeys(variable, name, choices)
     }
   }
 
@@ -282,8 +148,8 @@ pub fn read(text: Str, names: [Text], choices: Choices, stray: [Text] = []) -> D
   for at, name in names {
     invariant every done in names[..at] {
       variables.get(done) is some(variable)
-        and variable.is_column(done, rows_of(text))
-        and variable.obeys(done, choices)
+        and is_column(variable, done, rows_of(text))
+        and obeys(variable, done, choices)
     }
 
     variable =
@@ -304,7 +170,7 @@ pub fn read(text: Str, names: [Text], choices: Choices, stray: [Text] = []) -> D
 // Returns the declared categories and the chosen baselines, under their cleaned names.
 fn Choices.by_name(self) -> (Set<Text>, Map<Text, Text>) {
   claim if succeeds {
-    every name: Text { result.0.has(name) == @declares(name) }
+    every name: Text { result.0.has(name) == declares(self, name) }
   }
 
   claim if succeeds {
@@ -333,7 +199,7 @@ fn Choices.by_name(self) -> (Set<Text>, Map<Text, Text>) {
 // Returns each level that's named outright, after the name of its column. Both are cleaned.
 fn Choices.named_levels(self) -> Set<(Text, Text)> {
   claim every name: Text {
-    every level: Text { result.has((name, level)) == @names_level(name, level) }
+    every level: Text { result.has((name, level)) == names_level(self, name, level) }
   }
 
   Set.of((@baselines + @not_missing).map(((name, level)) => (cleaned(name), cleaned(level))))
@@ -455,12 +321,6 @@ fn position_of(name: Text, header: [Text]) -> Int {
 
   position
 }
-
-spec fn is_missing(text: Text, is_named_level: Bool) -> Bool {
-  text == "" or (is_mark(text) and not is_named_level)
-}
-
-spec fn is_number(text: Text) -> Bool { Number.parse(text) is not none }
 
 fn variable_of(
   name: Text,

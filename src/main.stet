@@ -19,6 +19,7 @@ import ./parser
 import ./redundancy
 import ./slips
 import ./syntax { Formula }
+import ./table_problem
 import ./term { Term }
 
 // Expands model formulas, such as 'income ~ (aid + region)^2 - region'.
@@ -135,7 +136,7 @@ fn read_table(
   dataset.read(text, names, choices, slips.stray_names(formulas)) catch e {
     fail Refusal {
       message: match e {
-        dataset.Problem(problem) => "{source}: {problem.message()}"
+        table_problem.Problem(problem) => "{source}: {problem.message()}"
         csv.ParseError(mistake) => "{source}: {mistake}"
       },
     }
