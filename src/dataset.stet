@@ -1,16 +1,14 @@
 // Reads the variables that a model uses from a CSV table, each as numbers or as a category.
-import csv
 import unicode
 import ./level_order
 import ./number { Number }
 import ./syntax { cleaned }
 import ./table_meaning {
-  declares, has_cell, header_and_rows, is_column, is_mark, is_missing, is_number, is_repeat,
-  is_written_as, names_level, obeys, rows_below, rows_of,
+  declares, has_cell, is_column, is_mark, is_missing, is_number, is_repeat, is_written_as,
+  names_level, obeys, rows_of,
 }
 import ./table_problem { Cell, Problem }
-
-part proofs/dataset
+import ./table_rows
 
 pub type Dataset {
   pub readonly row_count: Size,
@@ -114,14 +112,7 @@ pub fn read(text: Str, names: [Text], choices: Choices, stray: [Text] = []) -> D
     }
   }
 
-  var reader = csv.reader_with_blank_lines(text.trim_prefix("\u{feff}"), ',')
-  header = read_header(edit reader)
-
-  // The header is the first row, and the reader has yet to read the others.
-  prove rows_of(text).size > 0
-    and rows_of(text)[1..] == rows_below(header.size, reader.remaining())
-    and every at in 0..header.size { has_cell(rows_of(text)[0], at, header[at]) }
-
+  header = table_rows.header_of(text)
   (categories, baselines) = choices.by_name()
   named_levels = choices.named_levels()
   for name in categories { _ = position_of(name, header) }
@@ -129,19 +120,8 @@ pub fn read(text: Str, names: [Text], choices: Choices, stray: [Text] = []) -> D
   if stray.first_where(name => not header.has(name)) is some(name) { fail Problem.no_column(name) }
 
   prove every at in 0..names.size { has_cell(rows_of(text)[0], positions[at], names[at]) }
-  (lines, columns) = read_columns(edit reader, header, positions) catch csv.ParseError(mistake) {
-    if line_of_repeat(text, header) is some(line) { fail Problem.repeated_header(line) }
-    fail mistake
-  }
-
+  table_rows.Body { lines, columns } = table_rows.body_of(text, header, positions)
   row_count = lines.size
-  prove every at in 1..=row_count { not is_repeat(rows_of(text)[at], rows_of(text)[0]) } by {
-    prove not has_headings(rows_of(text)[1..][at - 1], header)
-    if is_repeat(rows_of(text)[at], rows_of(text)[0]) {
-      repeat_has_headings(rows_of(text)[at], rows_of(text)[0], header)
-    }
-  }
-
   if row_count == 0 { fail Problem.no_rows }
 
   var variables = Map<Text, Variable>()
@@ -203,111 +183,6 @@ fn Choices.named_levels(self) -> Set<(Text, Text)> {
   }
 
   Set.of((@baselines + @not_missing).map(((name, level)) => (cleaned(name), cleaned(level))))
-}
-
-fn read_header(edit reader: csv.Reader) -> List<Text> {
-  proved require reader.separator_byte() == ',' and reader.is_exact()
-  claim reader.separator_byte() == ',' and reader.is_exact()
-  claim if succeeds {
-    rows = header_and_rows((old reader).remaining())
-    rows.size > 0
-      and rows[0].size == result.size
-      and rows[1..] == rows_below(result.size, reader.remaining())
-      and every at in 0..result.size { has_cell(rows[0], at, result[at]) }
-  }
-
-  while reader.next() {
-    invariant header_and_rows(reader.remaining()) == header_and_rows((old reader).remaining())
-
-    if reader.row is not [""] { return reader.row.map(name => cleaned(name)) }
-  }
-
-  fail Problem.no_rows
-}
-
-fn repeats_header(row: [Text], header: [Text]) -> Bool {
-  row.size == header.size
-    and row.size > 0
-    and (cleaned(row[0]) == header[0] or cleaned(row[0].trim_prefix("\u{feff}")) == header[0])
-    and every at in 1..row.size { cleaned(row[at]) == header[at] }
-}
-
-// Searches a table that couldn't be read, as far as its quotes make sense. A row of the wrong
-// length may have come first, or the repeat may itself be the fault: the csv library refuses a
-// quote after a byte-order mark.
-fn line_of_repeat(text: Str, header: [Text]) -> Int? {
-  unmarked = text.trim_prefix("\u{feff}").replace("\n\u{feff}\"", "\n\"")
-  var reader = csv.reader_with_blank_lines(unmarked, ',')
-  {
-    _ = read_header(edit reader)
-    while reader.next() {
-      if repeats_header(reader.row, header) { return reader.line }
-    }
-  } catch _ {}
-
-  none
-}
-
-// Returns the line of each row that was left to read, and their cells at each of the positions.
-fn read_columns(
-  edit reader: csv.Reader,
-  header: [Text],
-  positions: [Int],
-) -> (List<Int>, List<List<Cell>>) {
-  spec rows = rows_below(header.size, (old reader).remaining())
-
-  proved require reader.separator_byte() == ',' and reader.is_exact()
-  claim if succeeds {
-    result.0.size == rows.size and are_columns(result.1, positions, rows)
-  }
-
-  claim if succeeds {
-    every row in rows { not has_headings(row, header) }
-  }
-
-  width = header.size
-  var columns = List.filled(positions.size, List<Cell>()), lines = List<Int>()
-  while reader.next() {
-    // The columns have the rows that have been read, and the reader has the rest.
-    invariant lines.size <= rows.size
-      and rows[lines.size..] == rows_below(width, reader.remaining())
-      and are_columns(columns, positions, rows[..lines.size])
-    invariant every row in rows[..lines.size] { not has_headings(row, header) }
-
-    // With just one column, a blank line is how a spreadsheet writes an empty cell.
-    if reader.row is [""] and width > 1 { continue }
-    if reader.row.size != width {
-      fail csv.ParseError { line: reader.line, kind: :wrong_cell_count }
-    }
-
-    if repeats_header(reader.row, header) { fail Problem.repeated_header(reader.line) }
-    prove not has_headings(rows[lines.size], header) by {
-      if has_headings(rows[lines.size], header) {
-        headings_as_read(rows[lines.size], reader.row, header)
-      }
-    }
-
-    for at, position in positions {
-      invariant every k in 0..at { are_cells(columns[k], positions[k], rows[..lines.size + 1]) }
-
-      text = cleaned(reader.row[position])
-      columns[at].push(Cell { line: reader.line, text })
-    }
-
-    lines.push(reader.line)
-  }
-
-  (lines, columns)
-}
-
-spec fn are_columns(columns: [List<Cell>], positions: [Int], rows: [List<List<u8>>]) -> Bool {
-  columns.size == positions.size
-    and every at in 0..positions.size { are_cells(columns[at], positions[at], rows) }
-}
-
-spec fn are_cells(cells: [Cell], position: Int, rows: [List<List<u8>>]) -> Bool {
-  cells.size == rows.size
-    and every row in 0..rows.size { has_cell(rows[row], position, cells[row].text) }
 }
 
 fn position_of(name: Text, header: [Text]) -> Int {

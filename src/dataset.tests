@@ -1,3 +1,5 @@
+import csv
+
 // Reads the column x, and describes it.
 fn described(text: Str, choices: Choices = Choices {}) -> Text {
   dataset = read(text, ["x"], choices) catch Problem(problem) { return problem.message() }

@@ -3,6 +3,7 @@ import csv
 import ./dataset { Choices, Variable }
 import ./number { Number }
 import ./syntax { cleaned }
+import ./table_problem { Cell }
 
 // The header and then each row. The csv library says where a line ends, and what its cells are.
 pub spec fn rows_of(text: [u8]) -> List<List<List<u8>>> {
@@ -39,6 +40,25 @@ pub spec fn has_cell(row: [List<u8>], position: Int, text: Text) -> Bool {
 
 pub spec fn is_written_as(text: Text, written: Text) -> Bool {
   cleaned(written) returns _ and cleaned(written) == text
+}
+
+// Whether these are the texts of the table's first row.
+pub spec fn is_header_of(header: [Text], text: [u8]) -> Bool {
+  rows = rows_of(text)
+  rows.size > 0
+    and rows[0].size == header.size
+    and every at in 0..header.size { has_cell(rows[0], at, header[at]) }
+}
+
+// Whether each column has the rows' cells at its position.
+pub spec fn are_columns(columns: [List<Cell>], positions: [Int], rows: [List<List<u8>>]) -> Bool {
+  columns.size == positions.size
+    and every at in 0..positions.size { are_cells(columns[at], positions[at], rows) }
+}
+
+pub spec fn are_cells(cells: [Cell], position: Int, rows: [List<List<u8>>]) -> Bool {
+  cells.size == rows.size
+    and every row in 0..rows.size { has_cell(rows[row], position, cells[row].text) }
 }
 
 // Whether each of the row's cells is the header's, with or without a byte-order mark at its start.

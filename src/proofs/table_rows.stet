@@ -1,4 +1,4 @@
-part of dataset
+part of table_rows
 
 // Whether the row repeats a header that has been read as these texts.
 spec fn has_headings(row: [List<u8>], header: [Text]) -> Bool {
