@@ -1,14 +1,11 @@
 // Reads the variables that a model uses from a CSV table, each as numbers or as a category.
-import unicode
-import ./level_order
-import ./number { Number }
 import ./syntax { cleaned }
 import ./table_meaning {
-  declares, has_cell, is_column, is_mark, is_missing, is_number, is_repeat, is_written_as,
-  names_level, obeys, rows_of,
+  declares, has_cell, is_column, is_repeat, is_written_as, names_level, obeys, rows_of,
 }
-import ./table_problem { Cell, Problem }
+import ./table_problem { Problem }
 import ./table_rows
+import ./variable { Variable }
 
 pub type Dataset {
   pub readonly row_count: Size,
@@ -32,61 +29,12 @@ pub fn Dataset.check_places(self, places: Size) {
   }
 }
 
-pub type Variable = numeric(List<Number>) | category(Category)
-
-// The first level is the baseline. `row_levels` has the position of each row's level.
-pub type Category { pub readonly levels: List<Text>, pub readonly row_levels: List<Int> }
-  where levels.size > 0
-  claim @levels.all_distinct(level => level)
-  claim every level in @row_levels { 0 <= level < @levels.size }
-
-pub spec fn Variable.row_count(self) -> Int {
-  match self {
-    :numeric(values) => values.size
-    :category(category) => category.row_levels.size
-  }
-}
-
-// Whether the variable's value in this row is what a cell with this text says.
-pub spec fn Variable.holds(self, row: Int, text: Text) -> Bool {
-  match self {
-    :numeric(values) => 0 <= row < values.size and Number.parse(text) == values[row]
-    :category(category) =>
-      category.row_levels.get(row) is some(at) and category.levels.get(at) == text
-  }
-}
-
 // What the user has said about the columns. Each pair is a column's name and one of its levels, and
 // makes that column a category too.
 pub data Choices {
   categories: List<Text> = [],
   baselines: List<(Text, Text)> = [],
   not_missing: List<(Text, Text)> = [],
-}
-
-// What other programs write for a missing value. As a level, NA could also be Namibia.
-const missing_marks: List<Text> = ["NA", "N/A", "#N/A", "NaN", "NULL", "."]
-
-fn is_missing_mark(text: Str) -> Bool {
-  claim result == is_mark(text)
-
-  missing_marks.any(mark => text.bytes.equals_no_case_ascii(mark))
-}
-
-// The last three are Arabic's percent sign, decimal point and thousands separator.
-const amount_marks: List<Char> = ['.', ',', '\'', '%', '\u{66a}', '\u{66b}', '\u{66c}']
-
-// Whether a person would read a number here, as in 1,200, $5 or 12%, although we don't.
-pub fn is_formatted_amount(text: Str) -> Bool {
-  unsigned = text.strip_prefix("-") else text.strip_prefix("\u{2212}") else text.trim_prefix("+")
-  unsigned.chars.all(c => can_be_in_amount(c))
-    and unsigned.chars.any(c => unicode.is_digit(c))
-    and Number.parse(text) is none
-}
-
-fn can_be_in_amount(c: Char) -> Bool {
-  amount_marks.has(c)
-    or unicode.category(c) is :decimal_number | :currency_symbol | :space_separator
 }
 
 // Whether the dataset has each of the table's rows, and each of these columns.
@@ -133,7 +81,7 @@ pub fn read(text: Str, names: [Text], choices: Choices, stray: [Text] = []) -> D
     }
 
     variable =
-      variable_of(name, columns[at], categories.has(name), baselines.get(name), named_levels)
+      Variable.of(name, columns[at], categories.has(name), baselines.get(name), named_levels)
 
     // Each value comes from its own row's cell.
     prove every row in 0..row_count {
@@ -195,114 +143,4 @@ fn position_of(name: Text, header: [Text]) -> Int {
   if header[position + 1..].has(name) { fail Problem.two_columns(name) }
 
   position
-}
-
-fn variable_of(
-  name: Text,
-  cells: [Cell],
-  is_declared_category: Bool,
-  baseline: Text?,
-  named_levels: Set<(Text, Text)>,
-) -> Variable {
-  claim if succeeds {
-    result.row_count() == cells.size
-      and every row in 0..cells.size { result.holds(row, cells[row].text) }
-  }
-
-  // Nothing is guessed for a missing value, and a column is numeric just when it's all numbers.
-  claim if succeeds {
-    every cell in cells {
-      not is_missing(cell.text, named_levels.has((name, cell.text)))
-    }
-  }
-
-  claim if succeeds {
-    (result is :numeric(_))
-      == (not is_declared_category and every cell in cells { is_number(cell.text) })
-  }
-
-  claim if succeeds and result is :category(_) and not is_declared_category {
-    every cell in cells {
-      not is_number(cell.text) and not is_formatted_amount(cell.text)
-    }
-  }
-
-  claim if succeeds and result is :category(category) {
-    (every level in category.levels {
-      any cell in cells { cell.text == level }
-    }) and if baseline is some(level) { category.levels[0] == level }
-  }
-
-  // A complete column of one kind is accepted, unless it lacks the chosen baseline.
-  claim if fails {
-    (any cell in cells { is_missing(cell.text, named_levels.has((name, cell.text))) })
-      or (not is_declared_category and any cell in cells { is_formatted_amount(cell.text) })
-      or (not is_declared_category
-        and (any cell in cells { is_number(cell.text) })
-        and (any cell in cells { not is_number(cell.text) }))
-      or (baseline is some(level) and every cell in cells { cell.text != level })
-  }
-
-  for cell in cells {
-    if cell.text.is_empty()
-        or (is_missing_mark(cell.text) and not named_levels.has((name, cell.text))) {
-      fail Problem.missing_value(name, cell)
-    }
-  }
-
-  if is_declared_category { return :category(category_of(name, cells, baseline)) }
-
-  numbers = cells.filter_map(cell => Number.parse(cell.text))
-  if numbers.size == cells.size { return :numeric(numbers) }
-
-  if cells.first_where(cell => is_formatted_amount(cell.text)) is some(amount) {
-    fail Problem.formatted_amount(name, amount)
-  }
-
-  // One mistyped number mustn't turn the whole column into indicators.
-  if cells.first_where(cell => Number.parse(cell.text) is not none) is some(numeral)
-      and cells.first_where(cell => Number.parse(cell.text) is none) is some(word) {
-    fail Problem.mixed_values(name, numeral, word)
-  }
-
-  :category(category_of(name, cells, baseline))
-}
-
-fn category_of(name: Str, cells: [Cell], baseline: Text?) -> Category {
-  claim if succeeds {
-    result.row_levels.size == cells.size
-      and every row in 0..cells.size { result.levels[result.row_levels[row]] == cells[row].text }
-  }
-
-  // No level is made up.
-  claim if succeeds {
-    every level in result.levels {
-      any cell in cells { cell.text == level }
-    }
-  }
-
-  claim if succeeds and baseline is some(level) { result.levels[0] == level }
-  claim if succeeds and level_order.can_be_compared(result.levels) {
-    level_order.is_in_order(result.levels[Int(baseline is not none)..])
-  }
-
-  claim fails == (baseline is some(level) and every cell in cells { cell.text != level })
-
-  var levels = level_order.sorted(Set.of(cells.map(cell => cell.text)).keys())
-
-  // The levels are the cells' texts, each just once.
-  prove levels.all_distinct(level => level) and every level: Text {
-    levels.has(level) == any cell in cells { cell.text == level }
-  }
-
-  if baseline is some(level) {
-    at = levels.find(level) else fail Problem.no_level(name, level)
-    _ = levels.remove(at)
-    levels.insert(0, level)
-  }
-
-  positions = Set.of(levels)
-  prove positions.keys() == levels
-  row_levels = cells.map(cell => positions.position(cell.text) else panic("each cell is a level"))
-  Category { levels, row_levels }
 }

@@ -1,10 +1,11 @@
 // Works out the numeric columns that a fit would use, which statisticians call the design matrix.
-import ./dataset { Dataset, Variable }
+import ./dataset { Dataset }
 import ./model
 import ./number { Number }
 import ./numeral { Value }
 import ./syntax
 import ./term { Term, same_variables_same_term }
+import ./variable { Variable }
 
 part proofs/design
 

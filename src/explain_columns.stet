@@ -1,8 +1,9 @@
 // Explains where a model's columns come from, and warns of those that would trouble a fit.
-import ./dataset { Dataset, Variable }
+import ./dataset { Dataset }
 import ./design { Block, Factor }
 import ./syntax { name_text, term_text }
 import ./term { Term }
+import ./variable { Variable }
 import ./wording
 
 pub fn report(terms: Set<Term>, blocks: [Block], sheet: Dataset) -> Text {

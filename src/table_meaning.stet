@@ -1,9 +1,10 @@
 // What a table's text holds, and what the user's choices ask of it. This is only for claims.
 import csv
-import ./dataset { Choices, Variable }
+import ./dataset { Choices }
 import ./number { Number }
 import ./syntax { cleaned }
 import ./table_problem { Cell }
+import ./variable { Variable, is_formatted_amount }
 
 // The header and then each row. The csv library says where a line ends, and what its cells are.
 pub spec fn rows_of(text: [u8]) -> List<List<List<u8>>> {
@@ -106,7 +107,7 @@ pub spec fn obeys(variable: Variable, name: Text, choices: Choices) -> Bool {
   match variable {
     :numeric(_) => not declares(choices, name)
     :category(category) => (declares(choices, name) or every level in category.levels {
-      not is_number(level) and not dataset.is_formatted_amount(level)
+      not is_number(level) and not is_formatted_amount(level)
     })
       and (every level in category.levels {
         not is_missing(level, names_level(choices, name, level))
