@@ -1,8 +1,6 @@
 // Reads the variables that a model uses from a CSV table, each as numbers or as a category.
-import ./syntax { cleaned }
-import ./table_meaning {
-  declares, has_cell, is_column, is_repeat, is_written_as, names_level, obeys, rows_of,
-}
+import ./choices { Choices }
+import ./table_meaning { has_cell, is_column, is_repeat, obeys, rows_of }
 import ./table_problem { Problem }
 import ./table_rows
 import ./variable { Variable }
@@ -29,14 +27,6 @@ pub fn Dataset.check_places(self, places: Size) {
   }
 }
 
-// What the user has said about the columns. Each pair is a column's name and one of its levels, and
-// makes that column a category too.
-pub data Choices {
-  categories: List<Text> = [],
-  baselines: List<(Text, Text)> = [],
-  not_missing: List<(Text, Text)> = [],
-}
-
 // Whether the dataset has each of the table's rows, and each of these columns.
 pub spec fn Dataset.is_read_from(self, text: [u8], names: [Text]) -> Bool {
   @row_count == rows_of(text).size - 1 and every name in names {
@@ -44,7 +34,13 @@ pub spec fn Dataset.is_read_from(self, text: [u8], names: [Text]) -> Bool {
   }
 }
 
-// The table has to have a column for each `stray` name too, but those aren't read.
+// The table has to have a column for each `stray` name too, but those aren't read. If it has
+// several faults, the one that's refused is the first of these, in the order of the steps below:
+// 1. no header, or one that isn't well-formed
+// 2. two baselines for one column
+// 3. no column or two for a name in the options, then in the model, and then none for a stray name
+// 4. a repeated header, or else a row that isn't well-formed, or else no rows
+// 5. a fault in the cells, a variable at a time
 pub fn read(text: Str, names: [Text], choices: Choices, stray: [Text] = []) -> Dataset {
   claim if succeeds { result.is_read_from(text, names) }
 
@@ -61,9 +57,8 @@ pub fn read(text: Str, names: [Text], choices: Choices, stray: [Text] = []) -> D
   }
 
   header = table_rows.header_of(text)
-  (categories, baselines) = choices.by_name()
-  named_levels = choices.named_levels()
-  for name in categories { _ = position_of(name, header) }
+  chosen = choices.by_column()
+  for name, _ in chosen { _ = position_of(name, header) }
   positions = names.map(name => position_of(name, header))
   if stray.first_where(name => not header.has(name)) is some(name) { fail Problem.no_column(name) }
 
@@ -80,8 +75,7 @@ pub fn read(text: Str, names: [Text], choices: Choices, stray: [Text] = []) -> D
         and obeys(variable, done, choices)
     }
 
-    variable =
-      Variable.of(name, columns[at], categories.has(name), baselines.get(name), named_levels)
+    variable = Variable.of(name, columns[at], chosen.get(name))
 
     // Each value comes from its own row's cell.
     prove every row in 0..row_count {
@@ -93,44 +87,6 @@ pub fn read(text: Str, names: [Text], choices: Choices, stray: [Text] = []) -> D
   }
 
   Dataset { row_count, variables, lines }
-}
-
-// Returns the declared categories and the chosen baselines, under their cleaned names.
-fn Choices.by_name(self) -> (Set<Text>, Map<Text, Text>) {
-  claim if succeeds {
-    every name: Text { result.0.has(name) == declares(self, name) }
-  }
-
-  claim if succeeds {
-    every choice in @baselines {
-      every name: Text {
-        if is_written_as(name, choice.0) {
-          result.1.get(name) is some(level) and is_written_as(level, choice.1)
-        }
-      }
-    }
-  }
-
-  var categories = Set.of(@categories.map(name => cleaned(name)))
-  var baselines = Map<Text, Text>()
-  for (name, level) in @baselines {
-    if baselines.has(cleaned(name)) { fail Problem.two_baselines(name) }
-    baselines[cleaned(name)] = cleaned(level)
-    categories.add(cleaned(name))
-  }
-
-  for (name, _) in @not_missing { categories.add(cleaned(name)) }
-
-  (categories, baselines)
-}
-
-// Returns each level that's named outright, after the name of its column. Both are cleaned.
-fn Choices.named_levels(self) -> Set<(Text, Text)> {
-  claim every name: Text {
-    every level: Text { result.has((name, level)) == names_level(self, name, level) }
-  }
-
-  Set.of((@baselines + @not_missing).map(((name, level)) => (cleaned(name), cleaned(level))))
 }
 
 fn position_of(name: Text, header: [Text]) -> Int {

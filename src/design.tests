@@ -1,10 +1,11 @@
+import ./choices { Choices }
 import ./parser
 import ./samples
 
 // Returns the headings, and then each row.
 fn matrix(formula: Str, text: Str) -> List<List<Text>> {
   terms = model.expand(parser.parse(formula)).terms
-  sheet = dataset.read(text, variable_names(terms), dataset.Choices {})
+  sheet = dataset.read(text, variable_names(terms), Choices {})
   all = blocks(terms, sheet)
   [heading_row(all, sheet)] + List.filled_by(sheet.row_count, row => number_row(all, sheet, row))
 }
@@ -56,7 +57,7 @@ test "headings and cells match a plain model" (choice: u16) {
 
 test "the values are the numbers that are printed" (choice: u16) {
   terms = model.expand(parser.parse(samples.written_out(samples.masks_of_four(choice)))).terms
-  sheet = dataset.read(samples.full_table(), variable_names(terms), dataset.Choices {})
+  sheet = dataset.read(samples.full_table(), variable_names(terms), Choices {})
   all = blocks(terms, sheet)
   for row in 0..sheet.row_count {
     expect value_row(all, sheet, row).map(value => value.text()) == number_row(all, sheet, row)

@@ -1,13 +1,10 @@
+import ./choices { Choices }
 import ./model
 import ./parser
 import ./redundancy
 import ./samples
 
-fn warnings_for(
-  formula: Str,
-  text: Str,
-  choices: dataset.Choices = dataset.Choices {},
-) -> List<Text> {
+fn warnings_for(formula: Str, text: Str, choices: Choices = Choices {}) -> List<Text> {
   terms = model.expand(parser.parse(formula)).terms
   sheet = dataset.read(text, design.variable_names(terms), choices)
   warnings(terms, design.blocks(terms, sheet), sheet)
@@ -28,7 +25,7 @@ test "so does a category with one level" {
 
 test "codes, bands and words don't" {
   expect warnings_for("a", "a\n18-24\n65+\n<5\n$\nzone 2\n").is_empty()
-  expect warnings_for("a", "a\n1\n2.5\n18-24\n", dataset.Choices { categories: ["a"] }).is_empty()
+  expect warnings_for("a", "a\n1\n2.5\n18-24\n", Choices { categories: ["a"] }).is_empty()
 }
 
 test "on complete data, there's a warning exactly when the columns are dependent" (choice: u16) {
@@ -40,7 +37,7 @@ test "on complete data, there's a warning exactly when the columns are dependent
 
 fn warnings_after_leaving_out(formula: Str) -> (List<Text>, redundancy.Reduction) {
   terms = model.expand(parser.parse(formula)).terms
-  sheet = dataset.read(samples.full_table(), design.variable_names(terms), dataset.Choices {})
+  sheet = dataset.read(samples.full_table(), design.variable_names(terms), Choices {})
   reduction = redundancy.reduce(design.blocks(terms, sheet), sheet)
   (warnings(terms, reduction.blocks, sheet), reduction)
 }

@@ -1,5 +1,5 @@
 import random
-import ./dataset { Choices }
+import ./choices { Choices }
 import ./parser
 import ./samples { random_formula, random_rows, table_of, tenths }
 

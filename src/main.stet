@@ -5,6 +5,7 @@ import io
 import printf
 import scan
 import unicode
+import ./choices { Choices }
 import ./compact
 import ./compare
 import ./dataset { Dataset }
@@ -94,8 +95,8 @@ fn pointed_out(text: Str, mistake: scan.ParseError) -> Text {
 }
 
 // An option may put a name in backticks, as a formula does.
-fn TableOptions.choices(self) -> dataset.Choices {
-  dataset.Choices {
+fn TableOptions.choices(self) -> Choices {
+  Choices {
     categories: @categories.map(name => without_backticks(name)),
     baselines: @baselines.map(text => name_and_level(text, "--baseline takes NAME=LEVEL")),
     not_missing: @not_missing.map(text => name_and_level(text, "--not-missing takes NAME=TEXT")),

@@ -1,11 +1,12 @@
 import random
+import ./choices { Choices }
 import ./model
 import ./parser
 import ./samples
 
 fn design_of(formula: Str, text: Str) -> (List<Block>, Dataset) {
   terms = model.expand(parser.parse(formula)).terms
-  sheet = dataset.read(text, design.variable_names(terms), dataset.Choices {})
+  sheet = dataset.read(text, design.variable_names(terms), Choices {})
   (design.blocks(terms, sheet), sheet)
 }
 

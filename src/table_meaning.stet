@@ -1,6 +1,6 @@
 // What a table's text holds, and what the user's choices ask of it. This is only for claims.
 import csv
-import ./dataset { Choices }
+import ./choices { Choice, Choices }
 import ./number { Number }
 import ./syntax { cleaned }
 import ./table_problem { Cell }
@@ -130,5 +130,24 @@ pub spec fn names_level(choices: Choices, name: Text, level: Text) -> Bool {
   })
     or any choice in choices.not_missing {
       is_written_as(name, choice.0) and is_written_as(level, choice.1)
+    }
+}
+
+// Whether `chosen` has just the columns that the choices name, each with its baseline and with just
+// the levels that they name for it.
+pub spec fn are_gathered_from(chosen: Map<Text, Choice>, choices: Choices) -> Bool {
+  (every name: Text { chosen.has(name) == declares(choices, name) })
+    and (every baseline in choices.baselines {
+      every name: Text {
+        if is_written_as(name, baseline.0) {
+          chosen.get(name)?.baseline is some(level) and is_written_as(level, baseline.1)
+        }
+      }
+    })
+    and every name: Text {
+      every level: Text {
+        (chosen.get(name) is some(choice) and choice.levels.has(level))
+          == names_level(choices, name, level)
+      }
     }
 }

@@ -1,5 +1,6 @@
 // Judges a column's cells, and makes them a variable: either numbers or a category.
 import unicode
+import ./choices { Choice }
 import ./level_order
 import ./number { Number }
 import ./table_meaning { is_mark, is_missing, is_number }
@@ -29,13 +30,8 @@ pub spec fn Variable.holds(self, row: Int, text: Text) -> Bool {
   }
 }
 
-pub fn Variable.of(
-  name: Text,
-  cells: [Cell],
-  is_declared_category: Bool,
-  baseline: Text?,
-  named_levels: Set<(Text, Text)>,
-) -> Variable {
+// `choice` is none if no option names the column.
+pub fn Variable.of(name: Text, cells: [Cell], choice: Choice?) -> Variable {
   claim if succeeds {
     result.row_count() == cells.size
       and every row in 0..cells.size { result.holds(row, cells[row].text) }
@@ -44,16 +40,15 @@ pub fn Variable.of(
   // Nothing is guessed for a missing value, and a column is numeric just when it's all numbers.
   claim if succeeds {
     every cell in cells {
-      not is_missing(cell.text, named_levels.has((name, cell.text)))
+      not is_missing(cell.text, choice?.levels.has(cell.text) == true)
     }
   }
 
   claim if succeeds {
-    (result is :numeric(_))
-      == (not is_declared_category and every cell in cells { is_number(cell.text) })
+    (result is :numeric(_)) == (choice is none and every cell in cells { is_number(cell.text) })
   }
 
-  claim if succeeds and result is :category(_) and not is_declared_category {
+  claim if succeeds and result is :category(_) and choice is none {
     every cell in cells {
       not is_number(cell.text) and not is_formatted_amount(cell.text)
     }
@@ -62,27 +57,27 @@ pub fn Variable.of(
   claim if succeeds and result is :category(category) {
     (every level in category.levels {
       any cell in cells { cell.text == level }
-    }) and if baseline is some(level) { category.levels[0] == level }
+    }) and if choice?.baseline is some(level) { category.levels[0] == level }
   }
 
   // A complete column of one kind is accepted, unless it lacks the chosen baseline.
   claim if fails {
-    (any cell in cells { is_missing(cell.text, named_levels.has((name, cell.text))) })
-      or (not is_declared_category and any cell in cells { is_formatted_amount(cell.text) })
-      or (not is_declared_category
+    (any cell in cells { is_missing(cell.text, choice?.levels.has(cell.text) == true) })
+      or (choice is none and any cell in cells { is_formatted_amount(cell.text) })
+      or (choice is none
         and (any cell in cells { is_number(cell.text) })
         and (any cell in cells { not is_number(cell.text) }))
-      or (baseline is some(level) and every cell in cells { cell.text != level })
+      or (choice?.baseline is some(level) and every cell in cells { cell.text != level })
   }
 
   for cell in cells {
     if cell.text.is_empty()
-        or (is_missing_mark(cell.text) and not named_levels.has((name, cell.text))) {
+        or (is_missing_mark(cell.text) and choice?.levels.has(cell.text) != true) {
       fail Problem.missing_value(name, cell)
     }
   }
 
-  if is_declared_category { return :category(category_of(name, cells, baseline)) }
+  if choice is some(chosen) { return :category(category_of(name, cells, chosen.baseline)) }
 
   numbers = cells.filter_map(cell => Number.parse(cell.text))
   if numbers.size == cells.size { return :numeric(numbers) }
@@ -97,7 +92,7 @@ pub fn Variable.of(
     fail Problem.mixed_values(name, numeral, word)
   }
 
-  :category(category_of(name, cells, baseline))
+  :category(category_of(name, cells, baseline: none))
 }
 
 fn category_of(name: Str, cells: [Cell], baseline: Text?) -> Category {
