@@ -123,6 +123,10 @@ pub fn factors_of(name: Text, variable: Variable, term: Term, terms: Set<Term>) 
   List.filled_by(category.levels.size - first, at => Factor.indicator(first + at))
 }
 
+pub fn keeps_baseline(name: Text, term: Term, terms: Set<Term>, sheet: Dataset) -> Bool {
+  factors_of(name, sheet.variable(name), term, terms).has(baseline)
+}
+
 // Returns every way to choose one factor for each variable.
 fn columns_of(term: Term, terms: Set<Term>, sheet: Dataset) -> List<Column> {
   claim result.all_distinct(each => each)

@@ -6,6 +6,7 @@ import printf
 import scan
 import unicode
 import ./choices { Choices }
+import ./column_warnings
 import ./compact
 import ./compare
 import ./dataset { Dataset }
@@ -165,7 +166,7 @@ fn warn_of_slips(formulas: [Formula]) {
 }
 
 fn print_warnings(terms: Set<Term>, blocks: [Block], sheet: Dataset) {
-  for warning in explain_columns.warnings(terms, blocks, sheet) {
+  for warning in column_warnings.messages(terms, blocks, sheet) {
     io.print_error("formula: warning: {warning}")
   }
 }

@@ -41,6 +41,11 @@ pub fn term_text(term: Term) -> Text {
   if term.is_intercept() { "1" } else { term.variables.map(name => name_text(name)).join(":") }
 }
 
+// Names a term within a sentence, where a 1 would be unclear.
+pub fn term_phrase(term: Term) -> Text {
+  if term.is_intercept() { "the intercept" } else { term_text(term) }
+}
+
 pub fn Formula.text(self) -> Text {
   right_side = if @steps.is_empty() { "1" } else { steps_text(@steps) }
   "{left_side_text(@response)} {right_side}"

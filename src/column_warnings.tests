@@ -7,7 +7,7 @@ import ./samples
 fn warnings_for(formula: Str, text: Str, choices: Choices = Choices {}) -> List<Text> {
   terms = model.expand(parser.parse(formula)).terms
   sheet = dataset.read(text, design.variable_names(terms), choices)
-  warnings(terms, design.blocks(terms, sheet), sheet)
+  messages(terms, design.blocks(terms, sheet), sheet)
 }
 
 test "columns that overlap get a warning" {
@@ -39,7 +39,7 @@ fn warnings_after_leaving_out(formula: Str) -> (List<Text>, redundancy.Reduction
   terms = model.expand(parser.parse(formula)).terms
   sheet = dataset.read(samples.full_table(), design.variable_names(terms), Choices {})
   reduction = redundancy.reduce(design.blocks(terms, sheet), sheet)
-  (warnings(terms, reduction.blocks, sheet), reduction)
+  (messages(terms, reduction.blocks, sheet), reduction)
 }
 
 test "an overlap that was removed gets no warning, and one that a baseline keeps does" {
@@ -49,7 +49,7 @@ test "an overlap that was removed gets no warning, and one that a baseline keeps
 }
 
 test "there's no warning of an overlap unless a redundant column remains" (choice: u16) {
-  (messages, reduction) =
+  (warnings, reduction) =
     warnings_after_leaving_out(samples.written_out(samples.masks_of_four(choice)))
-  expect messages.is_empty() or not reduction.redundant_baselines.is_empty()
+  expect warnings.is_empty() or not reduction.redundant_baselines.is_empty()
 }
