@@ -18,7 +18,7 @@ import ./fits
 import ./meaning
 import ./model { Model }
 import ./parser
-import ./redundancy
+import ./redundancy { Reduction }
 import ./slips
 import ./syntax { Formula }
 import ./table_problem
@@ -55,6 +55,9 @@ TableOptions is cli.Cli {
   baselines as "--baseline NAME=LEVEL",
   not_missing as "--not-missing NAME=TEXT"
 }
+
+// What `columns` prints.
+type ColumnOutput = all_columns | without_redundant | explanation
 
 // A mistake in what the user gave, with the message for them.
 type Refusal { message: Text }
@@ -117,6 +120,15 @@ fn name_and_level(text: Str, usage: Str) -> (Text, Text) {
   (name, level else fail Refusal { message: usage })
 }
 
+fn ColumnOptions.output(self) -> ColumnOutput {
+  match (@explain, @drop_redundant) {
+    (false, false) => :all_columns
+    (false, true) => :without_redundant
+    (true, false) => :explanation
+    (true, true) => fail Refusal { message: "--drop-redundant can't be used with --explain" }
+  }
+}
+
 fn source_name(file: cli.FileOrDash) -> Text {
   if file.file() is none { "standard input" } else { file.text() }
 }
@@ -147,9 +159,7 @@ fn read_table(
 
 fn blocks_of(expanded: Model, sheet: Dataset) -> List<Block> {
   blocks = design.blocks(expanded.terms, sheet)
-  if blocks.all(block => block.columns.is_empty()) {
-    fail Refusal { message: "the model has no columns" }
-  }
+  if design.column_count(blocks) == 0 { fail Refusal { message: "the model has no columns" } }
 
   blocks
 }
@@ -158,6 +168,16 @@ fn check_places(sheet: Dataset, file: cli.FileOrDash) {
   sheet.check_places(elimination.most_places) catch problem {
     fail Refusal { message: "{source_name(file)}: {problem.message()}" }
   }
+}
+
+fn without_redundant(blocks: [Block], sheet: Dataset, file: cli.FileOrDash) -> Reduction {
+  check_places(sheet, file)
+  reduction = redundancy.reduce(blocks, sheet)
+  if design.column_count(reduction.blocks) == 0 {
+    fail Refusal { message: "the model has no columns left, since each is all zeros" }
+  }
+
+  reduction
 }
 
 // Call this once nothing more can be refused, and before any other warning.
@@ -210,9 +230,14 @@ fn print_columns(blocks: [Block], sheet: Dataset) {
   })
 }
 
-fn run_columns(formula_text: Str, file: cli.FileOrDash, options: TableOptions, explains: Bool) {
+fn run_columns(
+  formula_text: Str,
+  file: cli.FileOrDash,
+  options: TableOptions,
+  output: ColumnOutput,
+) {
   // All that's printed is the columns of this formula, over the table that was read.
-  claim if succeeds and not explains {
+  claim if succeeds and output == :all_columns {
     any read_formula(text) returned (_, given) {
       text == formula_text and any read_table(_, names, _, _) returned loaded {
         names == design.variable_names(given.terms) and any design.blocks returned found {
@@ -223,22 +248,8 @@ fn run_columns(formula_text: Str, file: cli.FileOrDash, options: TableOptions, e
     }
   }
 
-  (formula, expanded) = read_formula(formula_text)
-  sheet = read_table(file, design.variable_names(expanded.terms), options, [formula])
-  blocks = blocks_of(expanded, sheet)
-  warn_of_slips([formula])
-  print_warnings(expanded.terms, blocks, sheet)
-
-  if explains {
-    print(explain_columns.report(expanded.terms, blocks, sheet))
-  } else {
-    print_columns(blocks, sheet)
-  }
-}
-
-fn run_reduced_columns(formula_text: Str, file: cli.FileOrDash, options: TableOptions) {
-  // All that's printed is what remains of this formula's columns, over the table that was read.
-  claim if succeeds {
+  // With `--drop-redundant`, it's what remains of those columns.
+  claim if succeeds and output == :without_redundant {
     any read_formula(text) returned (_, given) {
       text == formula_text and any read_table(_, names, chosen, _) returned loaded {
         names == design.variable_names(given.terms)
@@ -256,21 +267,25 @@ fn run_reduced_columns(formula_text: Str, file: cli.FileOrDash, options: TableOp
   (formula, expanded) = read_formula(formula_text)
   sheet = read_table(file, design.variable_names(expanded.terms), options, [formula])
   blocks = blocks_of(expanded, sheet)
-  check_places(sheet, file)
-
-  reduction = redundancy.reduce(blocks, sheet)
-  if reduction.blocks.all(block => block.columns.is_empty()) {
-    fail Refusal { message: "the model has no columns left, since each is all zeros" }
+  shown = if output == :without_redundant {
+    without_redundant(blocks, sheet, file)
+  } else {
+    Reduction { blocks }
   }
 
   warn_of_slips([formula])
-  print_warnings(expanded.terms, reduction.blocks, sheet)
+  print_warnings(expanded.terms, shown.blocks, sheet)
   list_headings(
     "warning: redundant, but kept as a baseline that no simpler term covers",
-    reduction.redundant_baselines,
+    shown.redundant_baselines,
   )
-  list_headings("left out", reduction.left_out)
-  print_columns(reduction.blocks, sheet)
+  list_headings("left out", shown.left_out)
+
+  if output == :explanation {
+    print(explain_columns.report(expanded.terms, shown.blocks, sheet))
+  } else {
+    print_columns(shown.blocks, sheet)
+  }
 }
 
 // Returns the exit code.
@@ -336,30 +351,23 @@ fn run(command: Command) -> u8 {
   }
 
   // The columns are built from what was given, and nothing is printed beside them.
-  claim before run_columns(text, _, chosen, explains) {
-    command is :columns(formula_text, _, options, output)
+  claim before run_columns(text, _, chosen, output) {
+    command is :columns(formula_text, _, options, flags)
       and text == formula_text
       and chosen == options
-      and explains == output.explain
+      and (output == :explanation) == flags.explain
+      and (output == :without_redundant) == flags.drop_redundant
   }
 
-  claim if succeeds
-      and command is :columns(_, _, _, output)
-      and not output.explain
-      and not output.drop_redundant {
+  claim if succeeds and command is :columns(_, _, _, flags) {
     run_columns returned _ and any read_table returned loaded {
-      any design.blocks returned found { io.printed() == columns_text(found, loaded) }
-    }
-  }
-
-  claim if succeeds
-      and command is :columns(formula_text, _, options, output)
-      and output.drop_redundant {
-    not output.explain and any run_reduced_columns(text, _, chosen) returned _ {
-      text == formula_text and chosen == options and any read_table returned loaded {
-        any redundancy.reduce returned reduced {
+      if flags.drop_redundant {
+        not flags.explain and any redundancy.reduce returned reduced {
           io.printed() == columns_text(reduced.blocks, loaded)
         }
+      } else {
+        flags.explain
+          or any design.blocks returned all { io.printed() == columns_text(all, loaded) }
       }
     }
   }
@@ -385,14 +393,7 @@ fn run(command: Command) -> u8 {
       warn_of_slips([formula])
       print("{compact.compact(formula, expanded)}\n")
     }
-    :columns(text, file, options, output) if output.drop_redundant => {
-      if output.explain {
-        fail Refusal { message: "--drop-redundant can't be used with --explain" }
-      }
-
-      run_reduced_columns(text, file, options)
-    }
-    :columns(text, file, options, output) => run_columns(text, file, options, output.explain)
+    :columns(text, file, options, flags) => run_columns(text, file, options, flags.output())
     :fits(first_text, second_text, file, options) =>
       return run_fits(first_text, second_text, file, options)
   }

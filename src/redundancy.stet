@@ -10,9 +10,9 @@ import ./term { Term }
 part proofs/redundancy
 
 pub data Reduction {
-  blocks: List<Block>,              // the columns that remain
-  left_out: List<Text>,             // the headings of the others
-  redundant_baselines: List<Text>,  // the headings of those that remain although they're redundant
+  blocks: List<Block>,                   // the columns that remain
+  left_out: List<Text> = [],             // the headings of the others
+  redundant_baselines: List<Text> = [],  // the headings of those that remain but are redundant
 }
 
 // Whether each column stays: it does if it's a baseline's, or those before it don't reproduce it.
