@@ -121,10 +121,12 @@ fn is_nested(columns: [Finding]) -> Bool { columns.all(column => column.is_fit_b
 
 pub fn Fit.is_same(self) -> Bool { is_nested(@first) and is_nested(@second) }
 
-// A model with as many independent columns as rows fits anything.
-pub fn Fit.has_too_few_rows(self) -> Bool {
-  rank(@first) == @row_count or rank(@second) == @row_count
+pub fn Fit.warnings(self) -> List<Text> {
+  if not @has_too_few_rows() { return [] }
+  ["too few rows: a model whose rank is the number of rows fits anything"]
 }
+
+fn Fit.has_too_few_rows(self) -> Bool { rank(@first) == @row_count or rank(@second) == @row_count }
 
 table verdict(is_first_nested: Bool, is_second_nested: Bool) -> Str {
   true  | true  => "the models fit the same values"

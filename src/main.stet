@@ -2,7 +2,6 @@
 import cli
 import csv
 import io
-import printf
 import scan
 import unicode
 import ./choices { Choices }
@@ -23,6 +22,7 @@ import ./slips
 import ./syntax { Formula }
 import ./table_problem
 import ./term { Term }
+import ./wording
 
 // Expands model formulas, such as 'income ~ (aid + region)^2 - region'.
 type Command =
@@ -180,21 +180,13 @@ fn without_redundant(blocks: [Block], sheet: Dataset, file: cli.FileOrDash) -> R
   reduction
 }
 
-// Call this once nothing more can be refused, and before any other warning.
-fn warn_of_slips(formulas: [Formula]) {
-  for warning in slips.warnings(formulas) { io.print_error("formula: warning: {warning}") }
-}
+// This is apart from `warn_of_table`, so that a typo is pointed out before a long fit begins.
+fn warn_of_slips(formulas: [Formula]) { print_warnings(slips.warnings(formulas)) }
 
-fn print_warnings(terms: Set<Term>, blocks: [Block], sheet: Dataset) {
-  for warning in column_warnings.messages(terms, blocks, sheet) {
-    io.print_error("formula: warning: {warning}")
-  }
-}
+fn warn_of_table(warnings: [Text]) { print_warnings(warnings) }
 
-// Prints one line on standard error, even if a level has a line break in it.
-fn list_headings(label: Str, headings: [Text]) {
-  if headings.is_empty() { return }
-  io.print_error("formula: {label}: {printf.replace_control_chars(headings.join(", "))}")
+fn print_warnings(warnings: [Text]) {
+  for warning in warnings { io.print_error("formula: warning: {warning}") }
 }
 
 fn print(text: Str) { io.with_stdout(add => add(text)) }
@@ -274,12 +266,10 @@ fn run_columns(
   }
 
   warn_of_slips([formula])
-  print_warnings(expanded.terms, shown.blocks, sheet)
-  list_headings(
-    "warning: redundant, but kept as a baseline that no simpler term covers",
-    shown.redundant_baselines,
-  )
-  list_headings("left out", shown.left_out)
+  warn_of_table(column_warnings.messages(expanded.terms, shown.blocks, sheet) + shown.warnings())
+  if not shown.left_out.is_empty() {
+    io.print_error("formula: left out: {wording.on_one_line(shown.left_out)}")
+  }
 
   if output == :explanation {
     print(explain_columns.report(expanded.terms, shown.blocks, sheet))
@@ -334,12 +324,7 @@ fn run_fits(first_text: Str, second_text: Str, file: cli.FileOrDash, options: Ta
 
   warn_of_slips(formulas)
   fit = fits.fit(first_blocks, second_blocks, sheet)
-  if fit.has_too_few_rows() {
-    io.print_error(
-      "formula: warning: too few rows: a model whose rank is the number of rows fits anything"
-    )
-  }
-
+  warn_of_table(fit.warnings())
   print(fit.report())
   if fit.is_same() { 0 } else { different_code }
 }
@@ -381,6 +366,10 @@ fn run(command: Command) -> u8 {
 
   // No command but `expand`, which shows what each step did, succeeds without looking for slips.
   claim if succeeds and command is not :expand(_) { warn_of_slips returned _ }
+
+  // The slips come ahead of any other warning, and a refused run has no warning.
+  claim before warn_of_table(_) { warn_of_slips returned _ }
+  claim if fails Refusal(_) { print_warnings never called }
 
   match command {
     :expand(text) => {

@@ -6,6 +6,7 @@ import ./independence
 import ./linear { Weights, dot }
 import ./sparse
 import ./term { Term }
+import ./wording
 
 part proofs/redundancy
 
@@ -13,6 +14,12 @@ pub data Reduction {
   blocks: List<Block>,                   // the columns that remain
   left_out: List<Text> = [],             // the headings of the others
   redundant_baselines: List<Text> = [],  // the headings of those that remain but are redundant
+}
+
+pub fn Reduction.warnings(self) -> List<Text> {
+  if @redundant_baselines.is_empty() { return [] }
+  headings = wording.on_one_line(@redundant_baselines)
+  ["redundant, but kept as a baseline that no simpler term covers: {headings}"]
 }
 
 // Whether each column stays: it does if it's a baseline's, or those before it don't reproduce it.

@@ -8,6 +8,9 @@ pub fn listed(items: [Text]) -> Text {
   "{items[..items.size - 1].join(", ")} and {items[items.size - 1]}"
 }
 
+// Returns "a, b, c" as one line, even if an item has a line break in it.
+pub fn on_one_line(items: [Text]) -> Text { printf.replace_control_chars(items.join(", ")) }
+
 // A wider label sticks out, so that it doesn't push every other row across the screen.
 const widest_aligned_label = 32
 
@@ -32,5 +35,6 @@ pub fn section(heading: Str, rows: [(Text, Text)]) -> Text {
 
 expect listed(["a"]) == "a"
 expect listed(["a", "b", "c"]) == "a, b and c"
+expect on_one_line(["a", "b\nc"]) == "a, b\u{fffd}c"
 expect section("Terms:", [("é", "one"), ("abc", "two")]) == "Terms:\n  é    one\n  abc  two\n"
 expect not section("Levels:", [("a", "\u{1b}[2J")]).contains("\u{1b}")
