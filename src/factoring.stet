@@ -6,7 +6,7 @@ import ./syntax { Expression, Step }
 import ./term { Term }
 
 // One part of a sum, and the terms that it stands for.
-type Block { expression: Expression, terms: Set<Term> }
+type Summand { expression: Expression, terms: Set<Term> }
 
 // How long a text is, for choosing between formulas. Spaces are free.
 pub fn length(text: Str) -> Int { text.char_count() - text.count(" ") }
@@ -15,45 +15,46 @@ pub fn length(text: Str) -> Int { text.char_count() - text.count(" ") }
 pub fn summands(terms: Set<Term>) -> List<Expression> {
   var expressions = List<Expression>(), unwritten = model.in_order(terms)
   while unwritten.any(term => term.degree() > 1) {
-    block = best_block(terms, unwritten)
-    unwritten.retain(term => not block.terms.has(term))
-    expressions.push(block.expression)
+    summand = best_summand(terms, unwritten)
+    unwritten.retain(term => not summand.terms.has(term))
+    expressions.push(summand.expression)
   }
 
   unwritten.map(term => written_out(term)) + expressions
 }
 
-// Returns a block that stays within `allowed`, and has at least one of the unwritten terms.
-fn best_block(allowed: Set<Term>, unwritten: [Term]) -> Block {
-  var blocks: List<Block> = [factored_block(allowed, unwritten)]
+// Returns a summand that stays within `allowed`, and has at least one of the unwritten terms.
+fn best_summand(allowed: Set<Term>, unwritten: [Term]) -> Summand {
+  var candidates: List<Summand> = [factored_summand(allowed, unwritten)]
   for same_degree in unwritten.chunks_by(term => term.degree()) {
-    if power_block(allowed, same_degree[0]) is some(block) { blocks.push(block) }
+    if power_summand(allowed, same_degree[0]) is some(summand) { candidates.push(summand) }
   }
 
-  if blocks.size == 1 { return blocks.remove(0) }
+  if candidates.size == 1 { return candidates.remove(0) }
 
-  best = blocks.find_max_by(block => saving(block, unwritten)) else panic("there are blocks")
-  blocks.remove(best)
+  best =
+    candidates.find_max_by(summand => saving(summand, unwritten)) else panic("there are candidates")
+  candidates.remove(best)
 }
 
-// How much shorter a block is than its unwritten terms would be, each with its plus sign.
-fn saving(block: Block, unwritten: [Term]) -> Int {
+// How much shorter a summand is than its unwritten terms would be, each with its plus sign.
+fn saving(summand: Summand, unwritten: [Term]) -> Int {
   plain = unwritten.sum(term => {
-    if block.terms.has(term) { length(syntax.term_text(term)) + 1 } else { 0 }
+    if summand.terms.has(term) { length(syntax.term_text(term)) + 1 } else { 0 }
   })
 
-  plain - length(block.expression.text()) - 1
+  plain - length(summand.expression.text()) - 1
 }
 
 // Takes the commonest variable out of the terms that have it, to give `left:right` or `left*right`.
 // Each side has fewer variables than the whole, so the recursion ends.
-fn factored_block(allowed: Set<Term>, unwritten: [Term]) -> Block {
+fn factored_summand(allowed: Set<Term>, unwritten: [Term]) -> Summand {
   pivot = commonest_variable(unwritten)
   group = unwritten.filter(term => term.variables.has(pivot))
   var common = copy group[0]
   for term in group[1..] { common = common.shared_with(term) }
   if group.size == 1 {
-    return Block { expression: written_out(common), terms: Set.of(group) }
+    return Summand { expression: written_out(common), terms: Set.of(group) }
   }
 
   right = Set.of(group.filter_map(term => term.divided_by(common)))
@@ -64,10 +65,10 @@ fn factored_block(allowed: Set<Term>, unwritten: [Term]) -> Block {
 
   operands: List<Expression> = [sum_of(left), sum_of(right)]
   if is_star {
-    return Block { expression: :cross(operands), terms: algebra.cross(left, right) }
+    return Summand { expression: :cross(operands), terms: algebra.cross(left, right) }
   }
 
-  Block { expression: :combine(operands), terms: algebra.combine(left, right) }
+  Summand { expression: :combine(operands), terms: algebra.combine(left, right) }
 }
 
 // Counts only combined terms, since there's nothing to take out of the others.
@@ -96,7 +97,7 @@ fn partners(right: Set<Term>, allowed: Set<Term>, unwritten: Set<Term>) -> Set<T
 }
 
 // Grows `(a + b + …)^n` from the n variables of `seed`, by each other variable that fits.
-fn power_block(allowed: Set<Term>, seed: Term) -> Block? {
+fn power_summand(allowed: Set<Term>, seed: Term) -> Summand? {
   exponent = seed.degree()
   if exponent < 2 { return none }
 
@@ -112,7 +113,7 @@ fn power_block(allowed: Set<Term>, seed: Term) -> Block? {
   base = terms.filter(term => term.degree() == 1)
   if base.size == exponent { return none }  // Stars say that more briefly.
 
-  Block { expression: :power(sum_of(base), exponent), terms }
+  Summand { expression: :power(sum_of(base), exponent), terms }
 }
 
 // Adds a variable to the terms of a power, unless that would bring in a term that isn't allowed.
