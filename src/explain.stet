@@ -1,7 +1,8 @@
 // Explains a formula's terms, and how it arrived at them.
 import ./algebra { Change }
 import ./model { Model }
-import ./syntax { Expression, Formula, name_text, term_text }
+import ./slips
+import ./syntax { Formula, name_text, term_text }
 import ./term { Term }
 import ./wording
 
@@ -11,7 +12,9 @@ pub fn report(formula: Formula, expanded: Model) -> Text {
     terms_section(expanded),
     steps_section(formula),
   ]
-  if formula.steps.any(step => has_power_of_variable(step.operand)) {
+
+  // The note is about `^`, so `aid:aid` doesn't get it.
+  if slips.raises_a_name(formula) {
     sections.push(
       "Note: ^ combines different terms, so x^2 is just x. To square x, give its square a column.\n"
     )
@@ -60,13 +63,4 @@ fn effect(change: Change, present: Set<Term>) -> Text {
 
   aside = if unchanged.is_empty() { "" } else { " ({reason}: {model.terms_text(unchanged)})" }
   "{verb} {model.terms_text(changed)}{aside}"
-}
-
-fn has_power_of_variable(expression: Expression) -> Bool {
-  match expression {
-    :intercept | :variable(_) => false
-    :sum(steps) => steps.any(step => has_power_of_variable(step.operand))
-    :cross(operands) | :combine(operands) => operands.any(operand => has_power_of_variable(operand))
-    :power(base, _) => base is :variable(_) or has_power_of_variable(base)
-  }
 }

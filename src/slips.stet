@@ -23,13 +23,23 @@ pub fn stray_names(formulas: [Formula]) -> List<Text> {
 }
 
 fn squared_names(formulas: [Formula]) -> List<Text> {
-  Set.of(formulas.flat_map(formula => Names.of(formula).squared.keys())).keys().sorted()
+  var squared = Set<Text>()
+  for formula in formulas {
+    names = Names.of(formula)
+    squared.add_all(names.raised.union(names.repeated))
+  }
+
+  squared.keys().sorted()
 }
+
+// Whether `^` is applied to a lone name, as in `aid^2`.
+pub fn raises_a_name(formula: Formula) -> Bool { not Names.of(formula).raised.is_empty() }
 
 type Names {
   added: Set<Text> = Set(),
   removed: Set<Text> = Set(),
-  squared: Set<Text> = Set(),  // raised by `^`, or alone twice in one run of `:` or of `*`
+  raised: Set<Text> = Set(),    // alone before a `^`
+  repeated: Set<Text> = Set(),  // alone twice in one run of `:` or of `*`
 }
 
 fn Names.of(formula: Formula) -> Names {
@@ -46,12 +56,12 @@ fn Names.collect(edit self, expression: Expression, is_removed: Bool) {
     :cross(operands) | :combine(operands) => {
       var alone = Set<Text>()
       for operand in operands {
-        if operand is :variable(name) and not alone.add(name) { @squared.add(name) }
+        if operand is :variable(name) and not alone.add(name) { @repeated.add(name) }
         @collect(operand, is_removed)
       }
     }
     :power(base, _) => {
-      if base is :variable(name) { @squared.add(name) }
+      if base is :variable(name) { @raised.add(name) }
       @collect(base, is_removed)
     }
   }

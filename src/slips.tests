@@ -24,6 +24,11 @@ test "no other meeting of a name with itself counts" {
   expect squared_names([parser.parse(formula)]) == []
 }
 
+test "only a lone name before a ^ counts as raised, at any depth" {
+  expect raises_a_name(parser.parse(each("a^1", "(a)^2", "b - a^2", "b:(c*a^2)", "(b + a^2)^2")))
+  expect not raises_a_name(parser.parse(each("a:a", "a*a", "(a + b)^2", "(a:b)^2")))
+}
+
 test "stray names come first, and a warning spells a name as a formula does" {
   expect warnings([parser.parse("a^2 - ` hh size`^2")]) == [
     "`hh size` is removed but never added",
