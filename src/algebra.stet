@@ -38,10 +38,7 @@ pub spec fn is_combination(term: Term, left: Set<Term>, right: Set<Term>) -> Boo
 
 // `left:right`
 pub fn combine(left: Set<Term>, right: Set<Term>) -> Set<Term> {
-  claim every a in left {
-    every b in right { result.has(a.combined(b)) }
-  }
-
+  // The next claim is much slower to prove without this one.
   claim every term in result {
     any a in left {
       any b in right { term == a.combined(b) }

@@ -92,18 +92,13 @@ pub fn blocks(terms: Set<Term>, sheet: Dataset) -> List<Block> {
 
 // Returns what the variable called `name` contributes to the columns of `term`.
 pub fn factors_of(name: Text, variable: Variable, term: Term, terms: Set<Term>) -> List<Factor> {
-  // The baseline is omitted exactly when the simpler term that covers it is present.
-  claim if variable is :category(_) { result.has(baseline) == not terms.has(term.without(name)) }
-
-  // No other level is ever lost, and none has two columns.
-  claim if variable is :category(category) {
-    every level in 1..category.levels.size { result.has(:indicator(level)) }
-  }
-
+  // No level has two columns.
   claim every i in 0..result.size {
     every j in i + 1..result.size { result[i] != result[j] }
   }
 
+  // The baseline is omitted exactly when the simpler term that covers it is present, and no other
+  // level is ever lost.
   claim every factor: Factor {
     result.has(factor) == is_wanted(factor, name, variable, term, terms)
   }
