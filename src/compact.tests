@@ -1,5 +1,5 @@
 import unicode
-import ./samples
+import ./test_helpers/sample_formulas
 
 fn compacted(text: Str) -> Text {
   formula = parser.parse(text)
@@ -30,10 +30,10 @@ test "text that is too deep to read back is noticed" {
   expect not is_too_deep("(a)")
 }
 
-fn expect_faithful(sample: samples.Sample) {
+fn expect_faithful(sample: sample_formulas.Sample) {
   text = compacted(sample.text)
   expect Set.of(model.expand(parser.parse(text)).terms.map(term => term.variables))
-    == Set.of(sample.masks.map(mask => samples.names_in(mask)))
+    == Set.of(sample.masks.map(mask => sample_formulas.names_in(mask)))
   expect text.replace(" ", "").size <= sample.text.replace(" ", "").size
 
   // The search's own answer is right too, even where the original hides it.
@@ -42,21 +42,24 @@ fn expect_faithful(sample: samples.Sample) {
 }
 
 test "any formula stays the same model, and gets no longer" (seed: u64) {
-  expect_faithful(samples.formula(seed))
-  expect_faithful(samples.chained(seed))
+  expect_faithful(sample_formulas.formula(seed))
+  expect_faithful(sample_formulas.chained(seed))
 }
 
-test "so does every model of three variables" {
+test "every model of three variables stays the same, and gets no longer" {
   for choice in 0..256 {
     masks = [0, 1, 2, 3, 4, 5, 6, 7].filter(mask => ((choice >> mask) & 1) == 1)
-    expect_faithful(samples.Sample { text: samples.written_out(masks), masks: Set.of(masks) })
+    expect_faithful(sample_formulas.Sample {
+      text: sample_formulas.written_out(masks),
+      masks: Set.of(masks),
+    })
   }
 }
 
 test "the search ignores the order that terms were written in" (picks: List<u8>) {
   masks = picks.map(pick => Int(pick) % 32)
-  forward = model.expand(parser.parse(samples.written_out(masks)))
-  backward = model.expand(parser.parse(samples.written_out(masks.reversed())))
+  forward = model.expand(parser.parse(sample_formulas.written_out(masks)))
+  backward = model.expand(parser.parse(sample_formulas.written_out(masks.reversed())))
   expect propose(forward) == propose(backward)
 }
 

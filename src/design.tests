@@ -1,18 +1,15 @@
-import ./choices { Choices }
-import ./parser
-import ./samples
-
-// Returns the headings, and then each row.
-fn matrix(formula: Str, text: Str) -> List<List<Text>> {
-  terms = model.expand(parser.parse(formula)).terms
-  sheet = dataset.read(text, variable_names(terms), Choices {})
-  all = blocks(terms, sheet)
-  [heading_row(all, sheet)] + List.filled_by(sheet.row_count, row => number_row(all, sheet, row))
-}
+import ./test_helpers/built
+import ./test_helpers/plain
+import ./test_helpers/sample_formulas
+import ./test_helpers/sample_tables
 
 const survey = "x,r,s\n2,e,f\n0.5,n,m\n-3,w,m\n"
 
-fn headings(formula: Str) -> Text { matrix(formula, survey)[0].join(" ") }
+fn headings(formula: Str) -> Text { built.design_of(formula, survey).headings().join(" ") }
+
+fn on_full_table(masks: [Int]) -> built.Design {
+  built.design_of(sample_formulas.written_out(masks), sample_tables.full_table())
+}
 
 test "the intercept covers the baseline of a category alone" {
   expect headings("r") == "(Intercept) r[n] r[w]"
@@ -29,51 +26,44 @@ test "in a combined term, the same term without the category covers its baseline
 }
 
 test "a cell is the product of its indicators and values" {
-  expect matrix("s + x:s", survey)[1..].map(row => row.join(" "))
+  expect built.design_of("s + x:s", survey).rows().map(row => row.join(" "))
     == ["1 0 2 0", "1 1 0 0.5", "1 1 0 -3"]
 }
 
 test "a level can't imitate another heading" {
-  expect matrix("0 + a + a:b", "a,b\nx]:b[q,p\nx,q\n")[0]
+  expect built.design_of("0 + a + a:b", "a,b\nx]:b[q,p\nx,q\n").headings()
     == ["a[x]", "a[x]]:b[q]", "a[x]:b[q]", "a[x]]:b[q]:b[q]"]
 }
 
 test "headings and cells match a plain model" (choice: u16) {
-  masks = samples.masks_of_four(choice)
-  rows = matrix(samples.written_out(masks), samples.full_table())
+  masks = sample_formulas.masks_of_four(choice)
+  found = on_full_table(masks)
   var expected = Map<Text, List<Text>>()
   for mask in masks {
-    for parts in samples.plain_columns(mask, simpler => masks.has(simpler)) {
+    for parts in plain.term_columns(mask, simpler => masks.has(simpler)) {
       heading = if mask == 0 { "(Intercept)" } else { parts.join(":") }
-      expected[heading] = samples.plain_values(parts).map(value => "{value}")
+      expected[heading] = plain.column_values(parts).map(value => "{value}")
     }
   }
 
-  expect rows[0].size == expected.size
-  for at, heading in rows[0] {
-    expect expected.get(heading) == rows[1..].map(row => row[at])
-  }
+  rows = found.rows()
+  expect found.headings().size == expected.size
+  for at, heading in found.headings() { expect expected.get(heading) == rows.map(row => row[at]) }
 }
 
 test "the values are the numbers that are printed" (choice: u16) {
-  terms = model.expand(parser.parse(samples.written_out(samples.masks_of_four(choice)))).terms
-  sheet = dataset.read(samples.full_table(), variable_names(terms), Choices {})
-  all = blocks(terms, sheet)
-  for row in 0..sheet.row_count {
-    expect value_row(all, sheet, row).map(value => value.text()) == number_row(all, sheet, row)
+  found = on_full_table(sample_formulas.masks_of_four(choice))
+  for row, printed in found.rows() {
+    expect value_row(found.blocks, found.sheet, row).map(value => value.text()) == printed
   }
 }
 
 // This is the harm that the rule about baselines is there to prevent.
 test "omitting baselines never loses a pattern that all the indicators could fit" (choice: u16) {
-  masks = samples.masks_of_four(choice)
-  rows = matrix(samples.written_out(masks), samples.full_table())
-  ours = List.filled_by(
-    rows[0].size,
-    at => rows[1..].map(row => row[at].to_int() else panic("it's whole")),
-  )
+  masks = sample_formulas.masks_of_four(choice)
+  ours = on_full_table(masks).columns_in_tenths()
   full = masks
-    .flat_map(mask => samples.plain_columns(mask, _ => false))
-    .map(parts => samples.plain_values(parts))
-  expect samples.rank(ours) == samples.rank(ours + full)
+    .flat_map(mask => plain.term_columns(mask, _ => false))
+    .map(parts => plain.column_values(parts))
+  expect plain.rank(ours) == plain.rank(ours + full)
 }

@@ -1,7 +1,8 @@
-import ./samples
+import ./test_helpers/built
+import ./test_helpers/plain
 
 fn echelon_of(rows: [List<Int>], prime: Prime) -> Echelon {
-  Echelon.of(samples.sparse_rows(rows), rows[0].size, prime)
+  Echelon.of(built.sparse_rows(rows), rows[0].size, prime)
 }
 
 test "the primes come from the largest" {
@@ -37,7 +38,7 @@ test "a pivot adds to the rank, and any other column has a relation" (drawn: Row
   columns = List.filled_by(6, at => rows.map(row => row[at]))
   found = echelon_of(rows, Primes.new().next())
   for at, is_pivot in found.is_pivot {
-    expect is_pivot == (samples.rank(columns[..at + 1]) > samples.rank(columns[..at]))
+    expect is_pivot == (plain.rank(columns[..at + 1]) > plain.rank(columns[..at]))
     if is_pivot { continue }
 
     weights = found.relation(at)

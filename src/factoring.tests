@@ -1,5 +1,5 @@
 import ./parser
-import ./samples
+import ./test_helpers/sample_formulas
 
 fn factored(text: Str) -> Text {
   sum_of(model.expand(parser.parse("0 + {text}")).terms).text()
@@ -29,7 +29,7 @@ test "terms with nothing in common are written out" {
 test "the summands add up to the terms" (choice: u32) {
   var terms = Set<Term>()
   for mask in 1..32 {
-    if ((choice >> mask) & 1) == 1 { terms.add(Term.of(samples.names_in(mask))) }
+    if ((choice >> mask) & 1) == 1 { terms.add(Term.of(sample_formulas.names_in(mask))) }
   }
 
   expect model.terms_of(sum_of(terms)) == terms

@@ -1,14 +1,18 @@
 import random
 import ./choices { Choices }
-import ./parser
-import ./samples { random_formula, random_rows, table_of, tenths }
-
-fn terms_of(formula: Str) -> Set<Term> { model.expand(parser.parse(formula)).terms }
+import ./test_helpers/built
+import ./test_helpers/plain
+import ./test_helpers/sample_formulas { few_terms }
+import ./test_helpers/sample_tables { random_rows, table_of }
 
 fn fit_of(first: Str, second: Str, text: Str, choices: Choices = Choices {}) -> Fit {
-  names = design.variable_names(terms_of(first).union(terms_of(second)))
-  sheet = dataset.read(text, names, choices)
-  fit(design.blocks(terms_of(first), sheet), design.blocks(terms_of(second), sheet), sheet)
+  (one, other) = (built.terms_of(first), built.terms_of(second))
+  sheet = dataset.read(text, design.variable_names(one.union(other)), choices)
+  fit(design.blocks(one, sheet), design.blocks(other, sheet), sheet)
+}
+
+fn adds_nothing(column: List<Int>, others: [List<Int>]) -> Bool {
+  plain.rank(others + [column]) == plain.rank(others)
 }
 
 test "a column of zeros is redundant, and any model reproduces it" {
@@ -40,39 +44,28 @@ test "only a model's own rank makes the rows too few" {
   expect fit_of("a", "a + b", rows).has_too_few_rows()
 }
 
-// The numbers that `columns` prints, in tenths, a column at a time.
-fn printed_columns(formula: Str, text: Str) -> List<List<Int>> {
-  sheet = dataset.read(text, design.variable_names(terms_of(formula)), Choices {})
-  blocks = design.blocks(terms_of(formula), sheet)
-  rows = List.filled_by(sheet.row_count, row => design.number_row(blocks, sheet, row))
-  List.filled_by(rows[0].size, at => rows.map(row => tenths(row[at])))
-}
-
-fn adds_nothing(column: List<Int>, others: [List<Int>]) -> Bool {
-  samples.rank(others + [column]) == samples.rank(others)
-}
-
 test "the findings match plain ranks of the printed columns" (seed: u64) {
   var rng = random.new(seed)
   text = table_of(random_rows(edit rng))
-  (first, second) = (random_formula(edit rng), random_formula(edit rng))
+  (first, second) = (few_terms(edit rng), few_terms(edit rng))
   found = fit_of(first, second, text)
-  (firsts, seconds) = (printed_columns(first, text), printed_columns(second, text))
+  firsts = built.design_of(first, text).columns_in_tenths()
+  seconds = built.design_of(second, text).columns_in_tenths()
   for (columns, own, other) in [(found.first, firsts, seconds), (found.second, seconds, firsts)] {
-    expect columns.size == own.size and rank(columns) == samples.rank(own)
+    expect columns.size == own.size and rank(columns) == plain.rank(own)
     for at, column in columns {
       expect column.is_redundant == adds_nothing(own[at], own[..at])
       expect column.is_fit_by_other == adds_nothing(own[at], other)
     }
   }
 
-  expect found.joint_rank == samples.rank(firsts + seconds)
+  expect found.joint_rank == plain.rank(firsts + seconds)
   expect found.is_same() == (rank(found.first) == found.joint_rank == rank(found.second))
 }
 
 test "the verdict and the ranks don't depend on the baselines or the rows' order" (seed: u64) {
   var rng = random.new(seed), rows = random_rows(edit rng)
-  (first, second) = (random_formula(edit rng), random_formula(edit rng))
+  (first, second) = (few_terms(edit rng), few_terms(edit rng))
   before = fit_of(first, second, table_of(rows)).report()
 
   rng.shuffle(edit rows)

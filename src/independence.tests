@@ -1,9 +1,9 @@
 import random
-import ./samples
 import ./span { Span }
+import ./test_helpers/built
 
 fn redundant(rows: [List<Int>]) -> List<Bool> {
-  redundancies(samples.sparse_rows(rows), rows[0].size)
+  redundancies(built.sparse_rows(rows), rows[0].size)
 }
 
 test "a column is redundant if it's zero, or a weighted sum of those before it" {
@@ -19,7 +19,7 @@ test "a difference that's a multiple of the primes that are tried is a differenc
 }
 
 test "weights are accepted only if they balance every row, and their last is the column's" {
-  rows = samples.sparse_rows([[1, 2, 3], [2, 4, 7]])
+  rows = built.sparse_rows([[1, 2, 3], [2, 4, 7]])
   for (weights, column, is_right) in [
     ([2, -1, 0], 1, true),
     ([2, -1, 0], 0, false),
@@ -32,7 +32,7 @@ test "weights are accepted only if they balance every row, and their last is the
 }
 
 fn left(rows: [List<Int>]) -> List<Int> {
-  given = samples.sparse_rows(rows)
+  given = built.sparse_rows(rows)
   left_after_counting(given, Echelon.of(given, rows[0].size, Primes.new().next()))
 }
 

@@ -2,7 +2,7 @@
 import csv
 import random
 import server/scenarios { CommandResult, run_command, start_command, write_file }
-import ./samples
+import ./test_helpers/sample_formulas
 
 const survey = """
   income,aid,region,wave
@@ -971,7 +971,7 @@ test "a formula gets the answer of its terms written out, after a warning of eac
     with scenarios {
   var rng = random.new(seed)
   command = warning_commands[rng.below(warning_commands.size)]
-  spellings = List.filled_by(2, _ => samples.spelling(edit rng))
+  spellings = List.filled_by(2, _ => sample_formulas.spelling(edit rng))
   formulas = spellings.map(spelling => "y ~{spelling.text}")
   given = spellings[..if command.contains("G") { 2 } else { 1 }]
   stray = Set.of(given.flat_map(spelling => spelling.removed.difference(spelling.added).keys()))

@@ -1,5 +1,5 @@
 import ./parser
-import ./samples
+import ./test_helpers/sample_formulas
 
 fn expanded(text: Str) -> Text { expand(parser.parse(text)).text() }
 
@@ -32,10 +32,15 @@ test "the response can't be left among the terms" {
 }
 
 test "expansion matches a model that uses bit masks" (seed: u64) {
-  sample = if each(false, true) { samples.chained(seed) } else { samples.formula(seed) }
+  sample = if each(false, true) {
+    sample_formulas.chained(seed)
+  } else {
+    sample_formulas.formula(seed)
+  }
+
   model = expand(parser.parse(sample.text))
   expect Set.of(model.terms.map(term => term.variables))
-    == Set.of(sample.masks.map(mask => samples.names_in(mask)))
+    == Set.of(sample.masks.map(mask => sample_formulas.names_in(mask)))
 
   // Both ways of writing it out read back as the same model.
   expect expand(parser.parse(model.text())) == model
@@ -43,8 +48,9 @@ test "expansion matches a model that uses bit masks" (seed: u64) {
 }
 
 test "each term is printed once, from the simplest and then by name" (seed: u64) {
-  sample = samples.chained(seed)
-  var written = sample.masks.filter(mask => mask != 0).map(mask => samples.names_in(mask).join(":"))
+  sample = sample_formulas.chained(seed)
+  var written =
+    sample.masks.filter(mask => mask != 0).map(mask => sample_formulas.names_in(mask).join(":"))
   written.sort_by(text => (text.size, text[..]))
   written.insert(0, if sample.masks.has(0) { "1" } else { "0" })
   expect expanded(sample.text) == "y ~ {written.join(" + ")}"

@@ -1,18 +1,24 @@
 import random
-import ./choices { Choices }
-import ./model
-import ./parser
-import ./samples
-
-fn design_of(formula: Str, text: Str) -> (List<Block>, Dataset) {
-  terms = model.expand(parser.parse(formula)).terms
-  sheet = dataset.read(text, design.variable_names(terms), Choices {})
-  (design.blocks(terms, sheet), sheet)
-}
+import ./test_helpers/built
+import ./test_helpers/plain
+import ./test_helpers/sample_formulas
+import ./test_helpers/sample_tables
 
 fn reduction_of(formula: Str, text: Str) -> Reduction {
-  (blocks, sheet) = design_of(formula, text)
-  reduce(blocks, sheet)
+  found = built.design_of(formula, text)
+  reduce(found.blocks, found.sheet)
+}
+
+// Each heading, with the numbers that are printed below it.
+fn headed_columns(found: built.Design) -> List<(Text, List<Int>)> {
+  (headings, columns) = (found.headings(), found.columns_in_tenths())
+  List.filled_by(headings.size, at => (headings[at], columns[at]))
+}
+
+fn names_a_baseline(heading: Str, sheet: Dataset) -> Bool {
+  sheet.variables.any((name, variable) => {
+    variable is :category(category) and heading.contains("{name}[{category.levels[0]}]")
+  })
 }
 
 test "zeros are left out, and so is the later of two equal columns" {
@@ -29,37 +35,25 @@ test "a baseline that nothing covers stays, even if it's all zeros" {
   expect reduction.redundant_baselines == ["a[p]:x"]
 }
 
-// Each heading, with the numbers that are printed below it, in tenths.
-fn printed(blocks: [Block], sheet: Dataset) -> List<(Text, List<Int>)> {
-  headings = design.heading_row(blocks, sheet)
-  rows = List.filled_by(sheet.row_count, row => design.number_row(blocks, sheet, row))
-  List.filled_by(headings.size, at => (headings[at], rows.map(row => samples.tenths(row[at]))))
-}
-
-fn names_a_baseline(heading: Str, sheet: Dataset) -> Bool {
-  sheet.variables.any((name, variable) => {
-    variable is :category(category) and heading.contains("{name}[{category.levels[0]}]")
-  })
-}
-
 test "what remains matches plain ranks of the printed columns, and loses nothing" (seed: u64) {
   var rng = random.new(seed)
-  text = samples.table_of(samples.random_rows(edit rng))
-  (blocks, sheet) = design_of(samples.random_formula(edit rng), text)
-  all = printed(blocks, sheet)
+  text = sample_tables.table_of(sample_tables.random_rows(edit rng))
+  whole = built.design_of(sample_formulas.few_terms(edit rng), text)
+  all = headed_columns(whole)
   values = all.map(column => column.1)
 
   var redundant = List<Text>()
   for at, column in all {
-    if samples.rank(values[..at + 1]) == samples.rank(values[..at]) { redundant.push(column.0) }
+    if plain.rank(values[..at + 1]) == plain.rank(values[..at]) { redundant.push(column.0) }
   }
 
-  reduction = reduce(blocks, sheet)
-  expect reduction.left_out == redundant.filter(heading => not names_a_baseline(heading, sheet))
+  reduction = reduce(whole.blocks, whole.sheet)
+  expect reduction.left_out
+    == redundant.filter(heading => not names_a_baseline(heading, whole.sheet))
   expect reduction.redundant_baselines
-    == redundant.filter(heading => names_a_baseline(heading, sheet))
+    == redundant.filter(heading => names_a_baseline(heading, whole.sheet))
 
-  remaining = printed(reduction.blocks, sheet)
+  remaining = headed_columns(built.Design { ..whole, blocks: reduction.blocks })
   expect remaining == all.filter(column => not reduction.left_out.has(column.0))
-  expect samples.rank(remaining.map(column => column.1)) == samples.rank(values)
+  expect plain.rank(remaining.map(column => column.1)) == plain.rank(values)
 }

@@ -1,4 +1,4 @@
-import ./samples
+import ./test_helpers/plain
 
 fn whole(row: [Int]) -> List<Integer> { row.map(value => Integer.from_int(value)) }
 
@@ -24,7 +24,7 @@ test "a difference that's a multiple of a large prime or a power of two is a dif
   expect reproduced([[1, 1], [1, 1 + gap]], 0, 2) == [false, false]
 }
 
-// With numbers this small, no determinant reaches the prime that `samples.rank` works with.
+// With numbers this small, no determinant reaches the prime that `plain.rank` works with.
 type Small = Int where -2 <= it <= 2
 type Rows = List<[Small; 6]> where 1 <= it.size <= 7
 type Edge = Int where 0 <= it <= 6
@@ -39,7 +39,7 @@ test "a column is reproduced exactly when it adds nothing to the rank" (
   (from, to) = (min(a, b), max(a, b))
   for at, is_reproduced in reproduced(rows, from, to) {
     usable = columns[from..if from <= at < to { at } else { to }].map(column => column)
-    expect is_reproduced == (samples.rank(usable + [columns[at]]) == samples.rank(usable))
+    expect is_reproduced == (plain.rank(usable + [columns[at]]) == plain.rank(usable))
   }
 }
 
@@ -47,6 +47,6 @@ test "a row agrees exactly when it's a weighted sum of the others" (drawn: Rows,
   rows = drawn.map(row => row.map(value => Int(value)))
   row = next.map(value => Int(value))
   span = span_of(rows, 0, 6)
-  expect span.agrees_with(whole(row)) == (samples.rank(rows + [row]) == samples.rank(rows))
+  expect span.agrees_with(whole(row)) == (plain.rank(rows + [row]) == plain.rank(rows))
   expect span.agrees_with(whole(List.filled_by(6, at => rows.sum(each => each[at]))))
 }

@@ -1,10 +1,8 @@
 // Random formulas for the tests, each with its meaning worked out apart from the real code.
 // A term is a bit mask of the variables a to e here, and 0 is the intercept.
-import big { Integer }
 import random
-import ./sparse
 
-const letters: List<Text> = ["a", "b", "c", "d", "e"]
+pub const letters: List<Text> = ["a", "b", "c", "d", "e"]
 
 pub data Sample { text: Text, masks: Set<Int> }
 
@@ -192,85 +190,7 @@ pub fn masks_of_four(choice: u16) -> List<Int> {
   List.filled_by(16, mask => mask).filter(mask => ((choice >> mask) & 1) == 1)
 }
 
-// In `full_table`, a, b and c are categories with p as their baseline, and d is numeric.
-fn values_of(name: Str) -> List<Text> {
-  if name == "a" { ["p", "q", "r"] } else if name == "d" { ["2", "5"] } else { ["p", "q"] }
-}
-
-fn full_rows() -> List<List<Text>> {
-  var rows: List<List<Text>> = [[]]
-  for name in letters[..4] {
-    rows = rows.flat_map(row => values_of(name).map(value => row + [value]))
-  }
-
-  rows
-}
-
-// Has a row for every combination of values.
-pub fn full_table() -> Text {
-  "a,b,c,d\n" + full_rows().map(row => row.join(",")).join("\n")
-}
-
-// Returns a term's columns, each as its parts, such as "a[q]" and "d".
-pub fn plain_columns(mask: Int, is_present: fn(Int) -> Bool) -> List<List<Text>> {
-  var columns: List<List<Text>> = [[]]
-  for bit, name in letters[..4] {
-    if ((mask >> bit) & 1) == 0 { continue }
-    levels = values_of(name).filter(level => level != "p" or not is_present(mask - (1 << bit)))
-    parts: List<Text> = if name == "d" { ["d"] } else { levels.map(level => "{name}[{level}]") }
-    columns = columns.flat_map(column => parts.map(part => column + [part]))
-  }
-
-  columns
-}
-
-// Returns such a column's value in each row of `full_table`.
-pub fn plain_values(parts: [Text]) -> List<Int> {
-  full_rows().map(row => {
-    known: List<Text> = ["a[{row[0]}]", "b[{row[1]}]", "c[{row[2]}]", "d"]
-    if not parts.all(part => known.has(part)) { return 0 }
-    if parts.has("d") { row[3].to_int() else panic("d is numeric") } else { 1 }
-  })
-}
-
-// Counts the independent columns, by elimination modulo a large prime.
-pub fn rank(columns: [List<Int>]) -> Int {
-  var independent = List<(Int, List<Int>)>()
-  for column in columns {
-    var rest = copy column
-    for (pivot, other) in independent {
-      scale = rest[pivot]
-      for at, edit value in rest {
-        value = (value * other[pivot] - other[at] * scale).floor_mod(1_000_000_007)
-      }
-    }
-
-    if rest.find_where(value => value != 0) is some(pivot) { independent.push((pivot, rest)) }
-  }
-
-  independent.size
-}
-
-pub fn sparse_rows(rows: [List<Int>]) -> List<sparse.Row> {
-  rows.map(row => sparse.row_of(row.map(value => Integer.from_int(value))))
-}
-
-// a, b and c are categories, and d is a number of tenths.
-pub fn random_rows(edit rng: random.Rng) -> List<Text> {
-  List.filled_by(1 + rng.below(16), _ => {
-    levels = [3, 2, 2].map(count => ["p", "q", "r"][rng.below(count)])
-    "{levels.join(",")},{["0", "0.1", "-0.2", "1", "3e-1"][rng.below(5)]}"
-  })
-}
-
-pub fn table_of(rows: [Text]) -> Text { "a,b,c,d\n{rows.join("\n")}" }
-
-// Few of the terms, so that a model seldom fits everything.
-pub fn random_formula(edit rng: random.Rng) -> Text {
+// Has few of the terms of a to d, so that a model seldom fits everything.
+pub fn few_terms(edit rng: random.Rng) -> Text {
   written_out(List.filled_by(1 + rng.below(5), _ => rng.below(16)))
-}
-
-pub fn tenths(cell: Str) -> Int {
-  digits = if cell.contains(".") { cell.replace(".", "") } else { "{cell}0" }
-  digits.to_int() else panic("it has at most one place")
 }
