@@ -1,6 +1,6 @@
 // What columns --drop-redundant leaves out. tables.tests has the tables that it refuses.
 import server/scenarios { CommandResult, run_command, write_file }
-import ../main { printed, refused, survey, warned, with_tool }
+import ../main { printed, refused, warned, with_tool }
 
 fn left_out(headings: Str, lines: Str) -> CommandResult {
   CommandResult { ..printed(lines), stderr: "formula: left out: {headings}\n" }

@@ -1,7 +1,7 @@
 // How the commands treat a stray name, and a name that's combined with itself.
 import random
 import server/scenarios { CommandResult, run_command }
-import ../main { refused, survey, warned, with_tool }
+import ../main { refused, warned, with_tool }
 import ../model
 import ../parser
 import ../test_helpers/sample_formulas
