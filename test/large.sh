@@ -1,24 +1,20 @@
 #!/bin/sh
-# Runs each command of the built program, $PROGRAM, on input far larger than an analyst's.
+# Runs expand, compare, compact and columns on input far larger than an analyst's, with no limit on
+# their time. large_fits.sh has fits, and large_redundant.sh has columns --drop-redundant.
 set -eu
+. "$(dirname "$0")/helpers.sh"
 
-# Prints x1 to xN, joined by an operator.
-variables() { seq -f 'x%g' "$1" | paste -s -d "$2" -; }
-
-expect_equal() {
-  [ "$1" = "$2" ] || { echo "expected '$2', but got '$1'"; exit 1; }
-}
-
-"$PROGRAM" expand "y ~ $(variables 15 '*')" > out
+# Each of the 2^15 subsets of the variables is a term.
+"$PROGRAM" expand "y ~ $(variables x 15 '*')" > out
 grep -q 'y is explained by 32,768 terms' out
-"$PROGRAM" compare "$(variables 14 '*')" "($(variables 14 +))^9223372036854775807" > out
+"$PROGRAM" compare "$(variables x 14 '*')" "($(variables x 14 +))^9223372036854775807" > out
 
-# Nearly the longest argument that Linux allows.
-"$PROGRAM" expand "y ~ a*($(variables 18000 +))" > out
+# This is nearly the longest argument that Linux allows. Its terms are 1, a, and two for each x.
+"$PROGRAM" expand "y ~ a*($(variables x 18000 +))" > out
 grep -q 'y is explained by 36,002 terms' out
 
 # A power that's written out in full, with one pair missing, is found again.
-written_out=$("$PROGRAM" expand "y ~ ($(variables 100 +))^2 - x7:x3" | sed -n 1p)
+written_out=$("$PROGRAM" expand "y ~ ($(variables x 100 +))^2 - x7:x3" | sed -n 1p)
 "$PROGRAM" compact "$written_out" > out
 grep -q '^y ~ (x1 + x10 + [x0-9 +]*)^2 - x3:x7$' out
 
@@ -27,7 +23,8 @@ nested=a
 for _ in $(seq 500); do nested="($nested + b)^2*c:d"; done
 expect_equal "$("$PROGRAM" compact "$nested")" '~ c:d*a*b'
 
-# 100,000 rows, and 100 columns.
+# There are 100,000 rows, and two columns for each of 50 regions. The aid is 0.5, 1.5 and so on,
+# which adds up to 100,000^2 / 2.
 awk 'BEGIN {
   print "aid,region"
   for (row = 0; row < 100000; row++) print row ".5,r" row % 50
@@ -43,18 +40,3 @@ for row in '1,NA' '$5,r0'; do
   expect_equal "$code $(cat out)" '2 '
   grep -q 'line 100002: ' err
 done
-
-# 50 districts lie within 8 regions, so 7 of the 57 columns are redundant.
-awk 'BEGIN {
-  print "region,district"
-  for (row = 0; row < 100000; row++) print "r" row % 50 % 8 ",d" row % 50
-}' > table.csv
-"$PROGRAM" columns 'region + district' table.csv --drop-redundant > out 2> err
-expect_equal "$(cat err)" "formula: left out: $(seq -s ', ' -f 'region[r%g]' 7)"
-"$PROGRAM" columns 'region + district' table.csv | cut -d, -f1-50 | cmp - out
-
-# One more row, at the very end, makes one of them count.
-echo r7,d0 >> table.csv
-"$PROGRAM" columns 'region + district' table.csv --drop-redundant > out 2> err
-expect_equal "$(cat err)" "formula: left out: $(seq -s ', ' -f 'region[r%g]' 6)"
-"$PROGRAM" columns 'region + district' table.csv | cut -d, -f1-50,57 | cmp - out

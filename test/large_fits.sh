@@ -1,14 +1,13 @@
 #!/bin/sh
-# Runs fits, in the built program $PROGRAM, on surveys of 20,000 rows with 50 columns in each model.
-# Each may take ten seconds of processor time, which a busy machine doesn't use up sooner.
+# Runs fits on surveys of 20,000 rows with about 50 columns in each model, and on one wide model.
+# Each run has ten seconds, and helpers.sh says which build that's meant for.
 set -eu
-
-variables() { seq -f "$1%g" 49 | paste -s -d + -; }
+. "$(dirname "$0")/helpers.sh"
 
 # Takes two formulas, the exit code, and lines of the report without their padding.
 expect_fits() {
   code=0
-  (ulimit -t 10; exec "$PROGRAM" fits "$1" "$2" table.csv) > out 2> err || code=$?
+  within_ten_seconds fits "$1" "$2" table.csv > out 2> err || code=$?
   [ "$code $(cat err)" = "$3 " ] || { echo "expected $3, but got $code: $(cat out err)"; exit 1; }
   shift 3
   for line in "$@"; do
@@ -34,14 +33,25 @@ BEGIN {
   }
 }' > table.csv
 
-expect_fits "$(variables x)" "$(variables z)" 1 'rows 20,000' 'rank of both 99'
-expect_fits 'region*x1' 'region + x1:region' 0 'rank of the second 50 of 50'
-expect_fits '(x1+x2+x3+x4+x5+x6)^4' '(z1+z2+z3+z4+z5+z6)^4' 1 'rank of both 113'
-expect_fits "$(variables t)" "$(variables x)" 0 'rank of the first 50 of 50' 'rank of both 50'
+xs=$(variables x 49 +)
+zs=$(variables z 49 +)
+ts=$(variables t 49 +)
 
-# The very last cell is changed in its thirtieth decimal place.
+# The models share only the intercept, so their rank is 1 + 49 + 49.
+expect_fits "$xs" "$zs" 1 'rows 20,000' 'rank of both 99'
+
+# Each of the 25 regions has an intercept and a slope.
+expect_fits 'region*x1' 'region + x1:region' 0 'rank of the second 50 of 50'
+
+# Each model has the intercept, and 6 + 15 + 20 + 15 = 56 columns of its own.
+expect_fits '(x1+x2+x3+x4+x5+x6)^4' '(z1+z2+z3+z4+z5+z6)^4' 1 'rank of both 113'
+
+# The running totals and the amounts reproduce each other.
+expect_fits "$ts" "$xs" 0 'rank of the first 50 of 50' 'rank of both 50'
+
+# The very last cell is changed in its thirtieth decimal place, so t49 adds one to that rank.
 echo 0000000000000000000000000001 >> table.csv
-expect_fits "$(variables x)" "$(variables t)" 1 \
+expect_fits "$xs" "$ts" 1 \
   'rank of both 51' 'only the first fits x49' 'only the second fits t49'
 
 # A wide model's counts have commas.
