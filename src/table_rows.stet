@@ -119,7 +119,7 @@ fn read_body(edit reader: csv.Reader, header: [Text], positions: [Int]) -> Body 
 
 // Returns false if no row is left. Every row below the header is read by this, and it's the one
 // place that refuses a repeat.
-fn next_row(edit reader: csv.Reader, header: [Text]) -> Bool {
+inline fn next_row(edit reader: csv.Reader, header: [Text]) -> Bool {
   if not reader.next() { return false }
   if repeats_header(reader.row, header) { fail Problem.repeated_header(reader.line) }
   true
