@@ -336,6 +336,8 @@ fn Block.cells(self, sheet: Dataset, row: Int) -> List<Text> {
   }
 
   (matching, product) = @filled_cell(sheet, row)
+
+  // Each of the other columns is zero in this row, which "0" spells.
   prove every column in @columns {
     if column.factors != matching {
       numeral.spells("0", cell_value(column.factors, @term.variables, sheet, row))

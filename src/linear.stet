@@ -102,8 +102,9 @@ pub proof fn sums_in_any_unit(weights: [Int], wholes: [Int], values: [Value], un
   require weights.size == values.size, numeral.are_in_units(wholes, values, unit)
   claim sums_to_zero(weights, values) == (dot(weights, wholes) == 0)
 
-  // Both sums are compared with the one in the smaller of the two units.
   lowest = lowest_place(values)
+
+  // Both sums are compared with the one in the smaller of the two units.
   dot_in_smaller_unit(weights, wholes, values, unit, min(unit, lowest))
   dot_in_smaller_unit(weights, counts(values, lowest), values, lowest, min(unit, lowest))
 }

@@ -93,7 +93,7 @@ fn terms_of_sum(steps: [Step]) -> Set<Term> {
   prove every term: Term {
     algebra.ends_up_present(term, changes) == meaning.steps_leave(steps, term, false)
   } by {
-    same_ending(changes, steps, term)
+    same_ending(changes, steps, term)  // This goes by induction on the steps.
   }
 
   algebra.apply_in_order(changes)

@@ -232,9 +232,6 @@ proof fn sum_of_selection(
     sum_of_selection(columns[..last], stays, sheet, at, weights[..last], row, unit)
     prove counts_of(columns[..last], sheet, row, unit) == counts[..last]
     if stays[last] {
-      prove row_of(remaining, sheet, row)
-        == row_of(selection(columns[..last], stays), sheet, row)
-          + [row_of(columns, sheet, row)[last]]
       prove counts_of(remaining, sheet, row, unit)
         == counts_of(selection(columns[..last], stays), sheet, row, unit) + [counts[last]]
     }

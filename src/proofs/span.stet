@@ -26,6 +26,7 @@ proof fn follows_from_relations(span: Span, weights: [Int], end: Int, row: [Inte
 
   last = end - 1
   if end == span.from {
+    // No column has a weight any more.
     linear.dot_of_zeros(weights, values(row))
   } else if weights[last] == 0 {
     follows_from_relations(span, weights, last, row)
