@@ -48,9 +48,9 @@ numbers for each of the table's rows, without the response.
 
 `^` binds tightest, then `:`, then `*`, then `+` and `-`. There are no functions such as `log(x)`.
 
-Two likely slips get a warning. One is a *stray* name, which a formula removes but never adds, like
-`c` in `a*b - a:c`. The other is a lost square, since `aid^2` and `aid:aid` are both just `aid`.
-Give a square a column of its own.
+The program points out two likely slips. One is a *stray* name, which a formula removes but never
+adds, like `c` in `a*b - a:c`. The other is a lost square, since `aid^2` and `aid:aid` are both just
+`aid`. Give a square a column of its own.
 
 ## Tables
 
@@ -89,8 +89,8 @@ the term that covers it avoids that, so write `region*sex` for `region + region:
     $ out/formula compact 'y ~ a + b + c + a:b + c:a + b:c'
     y ~ (a + b + c)^2
 
-`fits` says whether two models fit the same values on a table. It takes the first three options
-above.
+`fits` says whether two models fit the same values on a table. It takes `--category`,
+`--baseline` and `--not-missing`.
 
     $ out/formula fits 'income ~ aid + wave' 'income ~ aid*wave' examples/survey.csv --category wave
     On this table, the first is nested in the second:
@@ -108,8 +108,8 @@ row. It's *nested* in another that reproduces all of its columns, and the two fi
 each is nested in the other. A rank of `3 of 4` means that three of four columns aren't redundant.
 
 The exit code is 0 for success, 1 if `compare` or `fits` finds that the models differ, 2 for a
-mistake in the input, and 3 if the output couldn't be written. A closed pipe ends it quietly with
-141.
+mistake in the input, and 3 if the output couldn't be written. A closed pipe, as with `| head`, ends
+it quietly with 141.
 
 ## What's proved and what's only tested
 
@@ -126,13 +126,13 @@ These things are **proved:**
   empty cell, and no mark for a missing value unless an option gives that very text for that very
   column. A column that an option names is a category, with any chosen baseline first. Any other is
   all numbers, and numeric, or else all words and no amounts. Recognizing an amount is only tested.
-- **`columns`.** Without `--explain`, it prints the headings, one row for each of the table's, and
-  nothing else. Each term has one column for each way to choose its categories' levels. A baseline
-  is omitted exactly when the same term without that category is in the model. Each cell is the
-  exact product of its row's numbers and indicators.
-- **`--drop-redundant`.** Of those columns, it leaves out exactly the redundant ones that have no
-  baseline, and the printed columns reproduce them all. It finds them modulo primes, and checks each
-  exactly on every run. That it gets to an answer, and how soon, is only tested.
+- **`columns`.** Without `--explain` or `--drop-redundant`, it prints the headings, one row for each
+  of the table's, and nothing else. Each term has one column for each way to choose its categories'
+  levels. A baseline is omitted exactly when the same term without that category is in the model.
+  Each cell is the exact product of its row's numbers and indicators.
+- **`--drop-redundant`.** It prints the same rows, and leaves out exactly the redundant columns that
+  have no baseline. The printed columns reproduce all of those. It finds them modulo primes, and
+  checks each exactly on every run. That it gets to an answer, and how soon, is only tested.
 - **`fits`.** Its verdict's exit code is 0 exactly when each model reproduces every column of the
   other. It finds exactly which columns are redundant or reproduced, and the right `rank of both`.
   Turning those findings into the report, with each model's own rank, is only tested.
